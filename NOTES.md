@@ -1,0 +1,13 @@
+# Notes
+
+## Open questions
+- **Can a point of no return be refused?** SPEC.md says that a run only goes forward once one "may have been passed". We take that to last while any attempt at it might have worked. If every attempt is reported to have had no effect, even late, it wasn't passed, and the run is undone. Otherwise a declined card could never release a booking.
+- **Should a point of no return wait for the branches beside it?** We start it as soon as the steps before it are done, as the plan says. So a failure in a branch beside it can leave the run stuck. To avoid that, put it after the parallel steps.
+
+## Rules that must always hold
+1. Nothing is left behind. A run only says that it's aborted once every step that may have completed, even one that timed out, has been compensated. If it can't get there, it says that it's stuck, and names them all.
+2. Nothing happens out of order. A step starts only after those that it follows have succeeded, and is compensated only after those that follow it have been.
+3. Nothing is compensated while a point of no return may have been passed, and nothing goes forward once compensation has begun.
+4. A run never hangs silently. It has finished, is stuck, or says when to wake it, and trouble in one branch doesn't hold up compensation in the branch beside it.
+5. Hearing an outcome again changes nothing, however much later it comes.
+6. A run that's saved and loaded decides just what it would have decided anyway.
