@@ -1,0 +1,85 @@
+// Tracks the attempts at one action: which may have taken effect, and when the next is due.
+import ./policy { Policy }
+
+// What came of a command.
+pub type Outcome<Result: Owned> =
+  | succeeded(Result)
+  // It had no effect and never will, but another attempt might work.
+  | failed
+  // It had no effect and never will, and there's no point in another attempt.
+  | refused
+  // It may or may not take effect, as when a connection breaks. This is treated like a timeout.
+  | unknown
+
+// Why an attempt ended without success.
+pub type Setback = failed | refused | unknown | timed_out
+
+pub type Phase<Result: Owned> =
+  | ready
+  | awaiting(deadline: Moment)
+  // The latest attempt has ended, and `observe` has yet to decide whether to try again.
+  | ended(Setback)
+  | resting(until: Moment)
+  | given_up(Setback)
+  | succeeded(Result)
+
+// Attempts are numbered from 1, and no number is used twice.
+pub type Progress<Result: Owned> {
+  pub readonly phase: Phase<Result> = :ready,
+  pub readonly sent: Size = 0,
+  // The attempts that haven't been reported to have had no effect. It isn't enough to know about
+  // the latest, since one that timed out may still go through after its retry was refused.
+  pub readonly in_doubt: List<Size> = [],
+  setbacks: Size = 0,
+}
+
+pub fn Progress.new() -> Progress<Result> { Progress {} }
+
+pub fn Progress.has_succeeded(self) -> Bool { @phase is :succeeded(_) }
+
+pub fn Progress.may_have_completed(self) -> Bool { @has_succeeded() or not @in_doubt.is_empty() }
+
+pub fn Progress.is_due(self, now: Moment) -> Bool {
+  @phase is :ready or (@phase is :resting(until) and until <= now)
+}
+
+// Begins the next attempt, and returns its deadline.
+pub fn Progress.send(edit self, policy: Policy, now: Moment) -> Moment {
+  deadline = now + policy.timeout
+  @sent += 1
+  @in_doubt.push(@sent)
+  @phase = :awaiting(deadline)
+  deadline
+}
+
+// Notes the outcome of an attempt that has been sent. A success counts whichever attempt it's from,
+// and the first one is final. Anything else only ends the wait if it's from the latest attempt.
+pub fn Progress.record(edit self, attempt: Size, take outcome: Outcome<Result>) {
+  if @has_succeeded() { return }
+
+  setback: Setback = match take outcome {
+    :succeeded(value) => {
+      @phase = :succeeded(value)
+      return
+    }
+    :failed => :failed
+    :refused => :refused
+    :unknown => :unknown
+  }
+
+  if setback is not :unknown { @in_doubt.retain(other => other != attempt) }
+  if attempt == @sent and @phase is :awaiting(_) { @phase = :ended(setback) }
+}
+
+// Times out an attempt that's overdue. After any setback, it schedules a retry or gives up.
+pub fn Progress.observe(edit self, policy: Policy, now: Moment) {
+  if @phase is :awaiting(deadline) and deadline <= now { @phase = :ended(:timed_out) }
+  :ended(setback) = @phase else return
+
+  @setbacks += 1
+  @phase = if setback is not :refused and policy.delay_after(@setbacks) is some(delay) {
+    :resting(now + delay)
+  } else {
+    :given_up(setback)
+  }
+}
