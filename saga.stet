@@ -2,9 +2,11 @@
 
 pub module
 
-import ./src/policy
+part src/plan
+
+import ./src/policy as policies
 import ./src/progress
 
-pub type Policy = policy.Policy
+pub type Policy = policies.Policy
 pub type Outcome<Result: Owned> = progress.Outcome<Result>
 pub type Setback = progress.Setback
