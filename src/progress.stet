@@ -37,10 +37,26 @@ pub fn Progress.new() -> Progress<Result> { Progress {} }
 
 pub fn Progress.has_succeeded(self) -> Bool { @phase is :succeeded(_) }
 
+pub fn Progress.value<Result: Owned + Copy>(self) -> Result? {
+  if @phase is :succeeded(value) { value } else { none }
+}
+
 pub fn Progress.may_have_completed(self) -> Bool { @has_succeeded() or not @in_doubt.is_empty() }
 
 pub fn Progress.is_due(self, now: Moment) -> Bool {
   @phase is :ready or (@phase is :resting(until) and until <= now)
+}
+
+// Returns when to look at this again, which is never before `now`. An attempt in flight is always
+// seen through, but a retry only counts if the run still wants the action.
+pub fn Progress.wake_at(self, is_wanted: Bool, now: Moment) -> Moment? {
+  match @phase {
+    :awaiting(deadline) => max(deadline, now)
+    :ended(_) => now
+    :ready if is_wanted => now
+    :resting(until) if is_wanted => max(until, now)
+    :ready | :resting(_) | :given_up(_) | :succeeded(_) => none
+  }
 }
 
 // Begins the next attempt, and returns its deadline.

@@ -1,0 +1,36 @@
+// Drives a run by the names of its actions, so that a test reads as a story.
+import saga { Command, Outcome, Plan, Policy, Run, Ticket }
+
+pub const once = Policy { timeout: 10s, attempts: 1 }
+pub const twice = Policy { timeout: 10s, attempts: 2, first_delay: 1s }
+
+pub fn at(seconds: u16) -> Moment { Moment.from_seconds(seconds) }
+
+// The step "a" has the actions "do a" and "undo a".
+pub fn step(name: Str, policy: Policy = once) -> Plan<Text> {
+  saga.step(name, Text("do {name}"), Text("undo {name}"), policy)
+}
+
+pub data Driver { run: Run<Text, Int>, sent: List<Command<Text>> = [] }
+
+pub fn Driver.new(take plan: Plan<Text>) -> Driver { Driver { run: Run.new(plan) } }
+
+// Advances to this many seconds, and lists the actions that came back.
+pub fn Driver.advance(edit self, seconds: u16) -> Text {
+  commands = @run.advance(at(seconds))
+  @sent.extend(commands)
+  commands.map(command => command.action).join(", ")
+}
+
+// Returns the ticket of each attempt at an action.
+pub fn Driver.tickets(self, action: Str) -> List<Ticket> {
+  @sent.filter(command => command.action == action).map(command => command.ticket)
+}
+
+// Reports the outcome of the latest attempt at an action.
+pub fn Driver.answer(edit self, action: Str, outcome: Outcome<Int>) {
+  ticket = @tickets(action).last() else panic("that action hasn't been sent")
+  @run.report(ticket, outcome)
+}
+
+pub fn Driver.succeed(edit self, action: Str) { @answer(action, :succeeded(0)) }
