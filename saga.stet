@@ -5,7 +5,7 @@
 
 pub module
 
-part src/plan, src/order, src/status
+part src/plan, src/step, src/order, src/status
 
 import ./src/policy as policies
 import ./src/progress { Progress }
@@ -14,11 +14,27 @@ pub type Policy = policies.Policy
 pub type Outcome<Result: Owned> = progress.Outcome<Result>
 pub type Setback = progress.Setback
 
+// Forward is a step's own action, and backward is its compensation.
+pub type Direction = forward | backward
+
 // Identifies one command of a run. `step` is the step's place in the plan, as it was written.
-pub data Ticket { step: Size, attempt: Size }
+pub data Ticket { step: Size, direction: Direction, attempt: Size }
 
 // Carry out `action`, and report its outcome with `ticket` before the deadline.
-pub data Command<Action: Owned> { ticket: Ticket, name: Text, action: Action, deadline: Moment }
+pub data Command<Action: Owned, Result: Owned> {
+  ticket: Ticket,
+  name: Text,
+  action: Action,
+  deadline: Moment,
+  // For a compensation, this is the result of the step to undo. It's none if that isn't known, and
+  // then the step may never have run, or may still be on its way.
+  step_result: Result?,
+}
+
+// The first thing that made a run want to turn back.
+pub type Cause = requested | gave_up(name: Text, setback: Setback)
+
+pub type AbortAnswer = accepted | too_late
 
 // Steps are reported by name, so two of them can't share one.
 pub data DuplicateName { name: Text }
@@ -34,16 +50,17 @@ UnknownTicket is Shown {
   fn text(self) -> Text { "the run has sent no command with {@ticket}" }
 }
 
-type Step<Action: Owned, Result: Owned> { planned: PlannedStep<Action>, forward: Progress<Result> }
-
-pub type Run<Action: Owned + Copy, Result: Owned + Copy> { steps: List<Step<Action, Result>> }
+pub type Run<Action: Owned + Copy, Result: Owned + Copy> {
+  steps: List<Step<Action, Result>>,
+  pub readonly cause: Cause? = none,
+}
 
 // Makes a run in which nothing has happened yet. The first `advance` starts it.
 pub fn Run.new(take plan: Plan<Action>) -> Run<Action, Result> fails DuplicateName {
   var names = Set<Text>(), steps = List<Step<Action, Result>>()
   for planned in take plan.steps {
     if not names.add(planned.name) { fail DuplicateName { name: planned.name } }
-    steps.push(Step { planned, forward: Progress.new() })
+    steps.push(Step { planned, forward: Progress.new(), backward: Progress.new() })
   }
 
   Run { steps }
@@ -52,35 +69,45 @@ pub fn Run.new(take plan: Plan<Action>) -> Run<Action, Result> fails DuplicateNa
 // Notes what came of a command. Outcomes may arrive late, in any order and more than once.
 pub fn Run.report(edit self, ticket: Ticket, take outcome: Outcome<Result>) fails UnknownTicket {
   if not @has_sent(ticket) { fail UnknownTicket { ticket } }
-  @steps[ticket.step].forward.record(ticket.attempt, outcome)
+  @steps[ticket.step].progress(ticket.direction).record(ticket.attempt, outcome)
 }
 
 fn Run.has_sent(self, ticket: Ticket) -> Bool {
-  @steps.get(ticket.step) is some(sender) and 1 <= ticket.attempt <= sender.forward.sent
+  @steps.get(ticket.step) is some(sender)
+    and 1 <= ticket.attempt <= sender.progress(ticket.direction).sent
+}
+
+// Asks for the run to be undone, starting at the next `advance`.
+pub fn Run.abort(edit self) -> AbortAnswer {
+  if @is_completed() { return :too_late }
+  if @cause is none { @cause = :requested }
+  :accepted
 }
 
 // Acts on the time and on all that has been reported, and returns the commands to carry out now.
 // They're independent, so they can all run at once.
-pub fn Run.advance(edit self, now: Moment) -> List<Command<Action>> {
-  for edit current in @steps { current.forward.observe(current.planned.policy, now) }
+pub fn Run.advance(edit self, now: Moment) -> List<Command<Action, Result>> {
+  for edit current in @steps {
+    current.observe(now)
+    if @cause is none and current.forward.phase is :given_up(setback) {
+      @cause = :gave_up(current.planned.name, setback)
+    }
+  }
 
-  var commands = List<Command<Action>>()
-  for index in ready_to_do(@steps) {
+  course = @course()
+  var commands = List<Command<Action, Result>>()
+  for index in ready_steps(@steps, course) {
     edit current = @steps[index]
-    if current.forward.is_due(now) { commands.push(current.send(index, now)) }
+    if current.progress(course.direction).is_due(now) {
+      commands.push(current.send(index, course.direction, now))
+    }
   }
 
   commands
 }
 
-fn Step.send<Action: Owned + Copy, Result: Owned>(
-  edit self,
-  index: Size,
-  now: Moment,
-) -> Command<Action> {
-  deadline = @forward.send(@planned.policy, now)
-  ticket = Ticket { step: index, attempt: @forward.sent }
-  Command { ticket, name: @planned.name, action: @planned.action, deadline }
+fn Run.course(self) -> Course {
+  if @cause is none { :forward } else { :backward }
 }
 
 // Returns the result of the step with this name, if there's such a step and it has succeeded.

@@ -43,6 +43,8 @@ pub fn Progress.value<Result: Owned + Copy>(self) -> Result? {
 
 pub fn Progress.may_have_completed(self) -> Bool { @has_succeeded() or not @in_doubt.is_empty() }
 
+pub fn Progress.is_in_flight(self) -> Bool { @phase is :awaiting(_) }
+
 pub fn Progress.is_due(self, now: Moment) -> Bool {
   @phase is :ready or (@phase is :resting(until) and until <= now)
 }
@@ -84,7 +86,7 @@ pub fn Progress.record(edit self, attempt: Size, take outcome: Outcome<Result>) 
   }
 
   if setback is not :unknown { @in_doubt.retain(other => other != attempt) }
-  if attempt == @sent and @phase is :awaiting(_) { @phase = :ended(setback) }
+  if attempt == @sent and @is_in_flight() { @phase = :ended(setback) }
 }
 
 // Times out an attempt that's overdue. After any setback, it schedules a retry or gives up.

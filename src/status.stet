@@ -1,31 +1,84 @@
 // Says where a run stands, and when it next needs attention.
 part of saga
 
-pub type Status = running | completed | stuck(Stuck)
+pub type Status =
+  | running
+  | compensating
+  // Every step has succeeded.
+  | completed
+  // Every step that may have completed has been compensated.
+  | aborted
+  | stuck(Stuck)
 
-// Nothing is in flight, and nothing more will be tried.
+// Nothing is in flight, and nothing more will be tried. The lists are in the plan's order.
 pub data Stuck {
-  // The steps that have yet to succeed.
-  to_do: List<Text>,
+  // The actions that were given up on, which hold up the rest.
+  blockers: List<Blocker>,
+  // The steps that may have completed, and haven't been compensated.
+  to_undo: List<Text>,
+}
+
+pub data Blocker {
+  name: Text,
+  direction: Direction,
+  // How the last attempt ended.
+  setback: Setback,
 }
 
 pub fn Run.status(self) -> Status {
-  if @is_busy() { return :running }
+  course = @course()
+  if @is_busy() {
+    return if course is :backward { :compensating } else { :running }
+  }
 
-  unfinished = @steps.filter(other => not other.forward.has_succeeded())
-  if unfinished.is_empty() { return :completed }
-  :stuck(Stuck { to_do: unfinished.map(other => other.planned.name) })
+  if @is_completed() { return :completed }
+  if course is :backward and not @steps.any(other => other.is_in_effect()) { return :aborted }
+
+  :stuck(Stuck {
+    blockers: @blockers(),
+    to_undo: names_where(@steps, other => other.is_in_effect()),
+  })
+}
+
+fn Run.is_completed(self) -> Bool {
+  @course() is :forward and @steps.all(other => other.forward.has_succeeded())
+}
+
+fn Run.blockers(self) -> List<Blocker> {
+  course = @course()
+  ready_steps(@steps, course).sorted().filter_map(index => {
+    :given_up(setback) = @steps[index].progress(course.direction).phase else return none
+    Blocker { name: @steps[index].planned.name, direction: course.direction, setback }
+  })
+}
+
+fn names_where<Action: Owned, Result: Owned>(
+  steps: [Step<Action, Result>],
+  matches: fn(Step<Action, Result>) -> Bool,
+) -> List<Text> {
+  steps.filter_map(other => if matches(other) { other.planned.name } else { none })
 }
 
 // Returns when to call `advance` if no outcome arrives first, which is `now` if it's already due.
 // It's none once the run has finished or is stuck.
 pub fn Run.wake_at(self, now: Moment) -> Moment? {
-  var times = @steps.filter_map(other => other.forward.wake_at(false, now))
-  for index in ready_to_do(@steps) {
-    if @steps[index].forward.wake_at(true, now) is some(time) { times.push(time) }
+  var earliest: Moment? = none
+  for current in @steps {
+    earliest = earlier(earliest, current.forward.wake_at(is_wanted: false, now))
+    earliest = earlier(earliest, current.backward.wake_at(is_wanted: false, now))
   }
 
-  times.min()
+  course = @course()
+  for index in ready_steps(@steps, course) {
+    wanted = @steps[index].progress(course.direction)
+    earliest = earlier(earliest, wanted.wake_at(is_wanted: true, now))
+  }
+
+  earliest
+}
+
+fn earlier(a: Moment?, b: Moment?) -> Moment? {
+  if a is some(first) and b is some(second) { min(first, second) } else { a else b }
 }
 
 // Whether there's a time to wake at doesn't depend on what time it is.

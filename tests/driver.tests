@@ -1,5 +1,5 @@
 // Drives a run by the names of its actions, so that a test reads as a story.
-import saga { Command, Outcome, Plan, Policy, Run, Ticket }
+import saga { Command, Outcome, Plan, Policy, Run, Stuck, Ticket }
 
 pub const once = Policy { timeout: 10s, attempts: 1 }
 pub const twice = Policy { timeout: 10s, attempts: 2, first_delay: 1s }
@@ -11,7 +11,7 @@ pub fn step(name: Str, policy: Policy = once) -> Plan<Text> {
   saga.step(name, Text("do {name}"), Text("undo {name}"), policy)
 }
 
-pub data Driver { run: Run<Text, Int>, sent: List<Command<Text>> = [] }
+pub data Driver { run: Run<Text, Int>, sent: List<Command<Text, Int>> = [] }
 
 pub fn Driver.new(take plan: Plan<Text>) -> Driver { Driver { run: Run.new(plan) } }
 
@@ -34,3 +34,16 @@ pub fn Driver.answer(edit self, action: Str, outcome: Outcome<Int>) {
 }
 
 pub fn Driver.succeed(edit self, action: Str) { @answer(action, :succeeded(0)) }
+
+// Lets the first steps succeed, one after another, and sends whatever follows them.
+pub fn Driver.complete(edit self, names: [Str]) {
+  _ = @advance(0)
+  for name in names {
+    @succeed("do {name}")
+    _ = @advance(0)
+  }
+}
+
+pub fn Driver.stuck(self) -> Stuck? {
+  if @run.status() is :stuck(stuck) { stuck } else { none }
+}

@@ -63,6 +63,7 @@ test "an outcome for a command that was never sent is rejected" {
   ticket = each(
     Ticket { ..sent, attempt: 0 },
     Ticket { ..sent, attempt: 2 },
+    Ticket { ..sent, direction: :backward },
     Ticket { ..sent, step: 1 },
     Ticket { ..sent, step: 2 },
   )

@@ -1,0 +1,49 @@
+// One step of a run: its action, its compensation, and how far each has got.
+part of saga
+
+type Step<Action: Owned, Result: Owned> {
+  planned: PlannedStep<Action>,
+  forward: Progress<Result>,
+  backward: Progress<Result>,
+}
+
+fn Step.progress(self, direction: Direction) -> edit Progress<Result> {
+  match direction {
+    :forward => @forward
+    :backward => @backward
+  }
+}
+
+// Whether the step may have left something that hasn't been compensated for.
+fn Step.is_in_effect(self) -> Bool {
+  @planned.undo is not :not_needed
+    and @forward.may_have_completed()
+    and not @backward.has_succeeded()
+}
+
+fn Step.is_in_flight(self) -> Bool { @forward.is_in_flight() or @backward.is_in_flight() }
+
+// Whether the steps before this one can be undone, as far as it's concerned.
+fn Step.is_unwound(self) -> Bool { not @is_in_effect() and not @is_in_flight() }
+
+fn Step.observe(edit self, now: Moment) {
+  @forward.observe(@planned.policy, now)
+  if @planned.undo is :by(_, policy) { @backward.observe(policy, now) }
+}
+
+fn Step.send<Action: Owned + Copy, Result: Owned + Copy>(
+  edit self,
+  index: Size,
+  direction: Direction,
+  now: Moment,
+) -> Command<Action, Result> {
+  (action, policy) = match (direction, @planned.undo) {
+    (:forward, _) => (@planned.action, @planned.policy)
+    (:backward, :by(undo, undo_policy)) => (undo, undo_policy)
+    (:backward, _) => panic("only a step that has a compensation is ever ready to undo")
+  }
+
+  deadline = @progress(direction).send(policy, now)
+  ticket = Ticket { step: index, direction, attempt: @progress(direction).sent }
+  Command { ticket, name: @planned.name, action, deadline, step_result: @forward.value() }
+}

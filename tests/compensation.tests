@@ -1,0 +1,102 @@
+import saga { Blocker, Outcome, Stuck, parallel, sequence }
+import ./driver { Driver, at, once, step, twice }
+
+test "a refusal undoes the steps before it, latest first" {
+  var driver = Driver(sequence([step("a"), step("b"), step("c"), step("d")]))
+  driver.complete(["a", "b"])
+  driver.answer("do c", :refused)
+  expect driver.advance(1) == "undo b" and driver.run.status() == :compensating
+  expect driver.run.cause == :gave_up("c", :refused) and driver.sent.last()?.step_result == 0
+
+  driver.succeed("undo b")
+  expect driver.advance(2) == "undo a"
+  driver.succeed("undo a")
+  expect driver.run.status() == :aborted and driver.advance(99) == ""
+}
+
+test "a step that timed out is compensated, even if its retry was refused" {
+  var driver = Driver(step("a", twice))
+  expect driver.advance(0) == "do a" and driver.advance(10) == "" and driver.advance(11) == "do a"
+  driver.answer("do a", :refused)
+  expect driver.advance(12) == "undo a" and driver.sent[2].step_result is none
+}
+
+test "an abort waits for a step in flight, and doesn't retry it" {
+  var driver = Driver(sequence([step("a"), step("b", twice), step("c")]))
+  driver.complete(["a"])
+  expect driver.run.abort() == :accepted and driver.advance(1) == ""
+
+  outcome = each(Outcome<Int>.succeeded(1), :unknown, :failed)
+  driver.answer("do b", outcome)
+  expect driver.advance(5) == if outcome is :failed { "undo a" } else { "undo b" }
+  expect driver.run.cause == :requested
+}
+
+test "a step with nothing to undo is waited for, and then passed over" {
+  var driver = Driver(sequence([step("a"), saga.step_without_undo("b", Text("do b"), once)]))
+  driver.complete(["a"])
+  expect driver.run.abort() == :accepted
+  expect driver.advance(9) == "" and driver.advance(10) == "undo a"
+}
+
+test "a stuck branch doesn't hold up the one beside it, and what remains is named" {
+  branches = parallel([sequence([step("b"), step("c")]), sequence([step("d"), step("e")])])
+  var driver = Driver(sequence([step("a"), branches, step("f")]))
+  driver.complete(["a", "b", "c", "d", "e"])
+  driver.answer("do f", :refused)
+  expect driver.advance(1) == "undo e, undo c"
+
+  driver.answer("undo c", :failed)
+  driver.succeed("undo e")
+  expect driver.advance(2) == "undo d" and driver.run.status() == :compensating
+
+  driver.succeed("undo d")
+  expect driver.advance(3) == "" and driver.run.wake_at(at(3)) is none
+  expect driver.stuck() is some(Stuck { blockers: [blocker], to_undo, .. })
+    and to_undo == ["a", "b", "c"]
+    and blocker is Blocker { name: "c", direction: :backward, setback: :failed, .. }
+}
+
+test "a compensation is retried by its own policy, with a result that arrived late" {
+  var driver = Driver(saga.step("a", Text("do a"), Text("undo a"), once, undo_policy: twice))
+  expect driver.advance(0) == "do a" and driver.advance(10) == "undo a"
+  driver.answer("do a", :succeeded(7))
+  expect driver.advance(20) == "" and driver.advance(21) == "undo a"
+  expect driver.sent[2].step_result == 7
+}
+
+test "a success that arrives after its compensation doesn't reopen the run" {
+  var driver = Driver(step("a"))
+  expect driver.advance(0) == "do a" and driver.advance(10) == "undo a"
+  driver.succeed("undo a")
+  driver.succeed("do a")
+  expect driver.advance(11) == "" and driver.run.status() == :aborted
+}
+
+test "a compensation in flight is waited for, even if its step turns out never to have run" {
+  var driver = Driver(sequence([step("a"), step("b")]))
+  driver.complete(["a"])
+  expect driver.advance(10) == "undo b"
+  driver.answer("do b", :failed)
+  expect driver.advance(11) == "" and driver.advance(20) == "undo a"
+}
+
+test "a step that was said to have failed is compensated if it succeeded after all" {
+  var driver = Driver(step("a"))
+  _ = driver.advance(0)
+  driver.answer("do a", :failed)
+  expect driver.advance(1) == "" and driver.run.status() == :aborted
+
+  driver.succeed("do a")
+  expect driver.advance(2) == "undo a"
+}
+
+test "an abort before the start sends nothing, and one after the end is too late" {
+  var early = Driver(step("a")), late = Driver(step("a"))
+  expect early.run.abort() == :accepted and early.advance(0) == ""
+  expect early.run.status() == :aborted
+
+  late.complete(["a"])
+  expect late.run.abort() == :too_late and late.advance(1) == ""
+  expect late.run.status() == :completed
+}
