@@ -5,7 +5,7 @@
 
 pub module
 
-part src/plan, src/step, src/order, src/status
+part src/plan, src/step, src/course, src/status
 
 import ./src/policy as policies
 import ./src/progress { Progress }
@@ -34,7 +34,12 @@ pub data Command<Action: Owned, Result: Owned> {
 // The first thing that made a run want to turn back.
 pub type Cause = requested | gave_up(name: Text, setback: Setback)
 
-pub type AbortAnswer = accepted | too_late
+pub type AbortAnswer =
+  | accepted
+  // A point of no return is in doubt. The run will be undone if that turns out to have failed.
+  | undecided
+  // The run has completed, or has passed a point of no return.
+  | too_late
 
 // Steps are reported by name, so two of them can't share one.
 pub data DuplicateName { name: Text }
@@ -79,9 +84,9 @@ fn Run.has_sent(self, ticket: Ticket) -> Bool {
 
 // Asks for the run to be undone, starting at the next `advance`.
 pub fn Run.abort(edit self) -> AbortAnswer {
-  if @is_completed() { return :too_late }
+  if @is_completed() or @is_past_return() { return :too_late }
   if @cause is none { @cause = :requested }
-  :accepted
+  if @may_be_past_return() { :undecided } else { :accepted }
 }
 
 // Acts on the time and on all that has been reported, and returns the commands to carry out now.
@@ -104,10 +109,6 @@ pub fn Run.advance(edit self, now: Moment) -> List<Command<Action, Result>> {
   }
 
   commands
-}
-
-fn Run.course(self) -> Course {
-  if @cause is none { :forward } else { :backward }
 }
 
 // Returns the result of the step with this name, if there's such a step and it has succeeded.

@@ -12,9 +12,14 @@ pub type Status =
 
 // Nothing is in flight, and nothing more will be tried. The lists are in the plan's order.
 pub data Stuck {
-  // The actions that were given up on, which hold up the rest.
+  course: Course,
+  // The actions that were given up on, which hold up the rest. A halted run has none.
   blockers: List<Blocker>,
-  // The steps that may have completed, and haven't been compensated.
+  // What's left if the run goes forward: the steps that haven't succeeded, or have been sent a
+  // compensation. It's empty if the course is backward.
+  to_do: List<Text>,
+  // What's left if it goes backward: the steps that may have completed, and haven't been
+  // compensated. It's empty if the course is forward.
   to_undo: List<Text>,
 }
 
@@ -34,14 +39,13 @@ pub fn Run.status(self) -> Status {
   if @is_completed() { return :completed }
   if course is :backward and not @steps.any(other => other.is_in_effect()) { return :aborted }
 
-  :stuck(Stuck {
-    blockers: @blockers(),
-    to_undo: names_where(@steps, other => other.is_in_effect()),
-  })
+  to_do = names_where(@steps, other => course is not :backward and not other.is_done())
+  to_undo = names_where(@steps, other => course is not :forward and other.is_in_effect())
+  :stuck(Stuck { course, blockers: @blockers(), to_do, to_undo })
 }
 
 fn Run.is_completed(self) -> Bool {
-  @course() is :forward and @steps.all(other => other.forward.has_succeeded())
+  @course() is :forward and @steps.all(other => other.is_done())
 }
 
 fn Run.blockers(self) -> List<Blocker> {

@@ -14,11 +14,17 @@ fn Step.progress(self, direction: Direction) -> edit Progress<Result> {
   }
 }
 
+fn Step.is_done(self) -> Bool { @forward.has_succeeded() and @backward.sent == 0 }
+
 // Whether the step may have left something that hasn't been compensated for.
 fn Step.is_in_effect(self) -> Bool {
   @planned.undo is not :not_needed
     and @forward.may_have_completed()
     and not @backward.has_succeeded()
+}
+
+fn Step.may_forbid_return(self) -> Bool {
+  @planned.undo is :impossible and @forward.may_have_completed()
 }
 
 fn Step.is_in_flight(self) -> Bool { @forward.is_in_flight() or @backward.is_in_flight() }

@@ -11,6 +11,10 @@ pub fn step(name: Str, policy: Policy = once) -> Plan<Text> {
   saga.step(name, Text("do {name}"), Text("undo {name}"), policy)
 }
 
+pub fn no_return(name: Str, policy: Policy = once) -> Plan<Text> {
+  saga.point_of_no_return(name, Text("do {name}"), policy)
+}
+
 pub data Driver { run: Run<Text, Int>, sent: List<Command<Text, Int>> = [] }
 
 pub fn Driver.new(take plan: Plan<Text>) -> Driver { Driver { run: Run.new(plan) } }

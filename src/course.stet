@@ -1,9 +1,32 @@
-// Works out which steps the plan's order lets a run work on.
+// Decides which way a run is heading, and which steps it may work on.
 part of saga
 
-table Course | direction: Direction {
-  forward    | :forward
-  backward   | :backward
+// Which way a run is heading.
+pub table Course | direction: Direction {
+  // Nothing has made it want to turn back, or it has passed a point of no return.
+  forward        | :forward
+  // It wants to turn back, but a point of no return is in doubt. Only that step is retried, since
+  // starting another could spoil the chance to turn back.
+  undecided      | :forward
+  backward       | :backward
+  // A point of no return was said to have failed, and then to have succeeded, and compensation
+  // began in between. Neither way is safe, so nothing more is sent.
+  halted         | :forward
+}
+
+fn Run.course(self) -> Course {
+  if not @may_be_past_return() {
+    return if @cause is none { :forward } else { :backward }
+  }
+
+  if @steps.any(other => other.backward.sent > 0) { return :halted }
+  if @cause is none or @is_past_return() { :forward } else { :undecided }
+}
+
+fn Run.may_be_past_return(self) -> Bool { @steps.any(other => other.may_forbid_return()) }
+
+fn Run.is_past_return(self) -> Bool {
+  @steps.any(other => other.planned.undo is :impossible and other.forward.has_succeeded())
 }
 
 // Returns the steps whose turn it is, including any that are between attempts or have given up.
@@ -13,7 +36,9 @@ fn ready_steps<Action: Owned, Result: Owned>(
 ) -> List<Size> {
   match course {
     :forward => ready_to_do(steps)
+    :undecided => ready_to_do(steps).filter(index => steps[index].may_forbid_return())
     :backward => ready_to_undo(steps)
+    :halted => []
   }
 }
 
