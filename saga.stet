@@ -89,6 +89,25 @@ pub fn Run.abort(edit self) -> AbortAnswer {
   if @may_be_past_return() { :undecided } else { :accepted }
 }
 
+// Gives each of a stuck run's blockers a new set of attempts, starting at the next `advance`. It
+// also works on a branch that has given up while others are still going.
+pub fn Run.retry(edit self) {
+  course = @course()
+  for index in ready_steps(@steps, course) { @steps[index].progress(course.direction).revive() }
+}
+
+// Stops waiting for the commands in flight, as after a restart that may have lost them, so that the
+// next `advance` sends again those that are still wanted. This uses up none of their attempts.
+//
+// They get new tickets. If they kept the old ones, the failure of a repeat would hide the fact that
+// the original may have succeeded.
+pub fn Run.reissue(edit self) {
+  for edit current in @steps {
+    current.forward.abandon()
+    current.backward.abandon()
+  }
+}
+
 // Acts on the time and on all that has been reported, and returns the commands to carry out now.
 // They're independent, so they can all run at once.
 pub fn Run.advance(edit self, now: Moment) -> List<Command<Action, Result>> {

@@ -101,3 +101,15 @@ pub fn Progress.observe(edit self, policy: Policy, now: Moment) {
     :given_up(setback)
   }
 }
+
+// Stops waiting for the attempt in flight, which stays in doubt but isn't held against the policy.
+pub fn Progress.abandon(edit self) {
+  if @is_in_flight() { @phase = :ready }
+}
+
+// Starts the policy over, if it has given up.
+pub fn Progress.revive(edit self) {
+  if @phase is not :given_up(_) { return }
+  @phase = :ready
+  @setbacks = 0
+}

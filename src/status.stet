@@ -25,9 +25,11 @@ pub data Stuck {
 
 pub data Blocker {
   name: Text,
-  direction: Direction,
-  // How the last attempt ended.
+  // The last attempt, and how it ended. If you do its work by hand, report that it succeeded.
+  ticket: Ticket,
   setback: Setback,
+  // The attempts that may yet have worked. If you find out by other means, report their outcomes.
+  in_doubt: List<Ticket>,
 }
 
 pub fn Run.status(self) -> Status {
@@ -50,9 +52,13 @@ fn Run.is_completed(self) -> Bool {
 
 fn Run.blockers(self) -> List<Blocker> {
   course = @course()
+  direction = course.direction
   ready_steps(@steps, course).sorted().filter_map(index => {
-    :given_up(setback) = @steps[index].progress(course.direction).phase else return none
-    Blocker { name: @steps[index].planned.name, direction: course.direction, setback }
+    wanted = @steps[index].progress(direction)
+    :given_up(setback) = wanted.phase else return none
+    in_doubt = wanted.in_doubt.map(attempt => Ticket { step: index, direction, attempt })
+    ticket = Ticket { step: index, direction, attempt: wanted.sent }
+    Blocker { name: @steps[index].planned.name, ticket, setback, in_doubt }
   })
 }
 

@@ -54,7 +54,8 @@ test "a stuck branch doesn't hold up the one beside it, and what remains is name
   expect driver.advance(3) == "" and driver.run.wake_at(at(3)) is none
   expect driver.stuck() is some(Stuck { blockers: [blocker], to_undo, .. })
     and to_undo == ["a", "b", "c"]
-    and blocker is Blocker { name: "c", direction: :backward, setback: :failed, .. }
+    and blocker is Blocker { name: "c", setback: :failed, .. }
+    and blocker.ticket.direction == :backward
 }
 
 test "a compensation is retried by its own policy, with a result that arrived late" {

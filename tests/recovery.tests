@@ -1,0 +1,63 @@
+import saga { Blocker, sequence }
+import ./driver { Driver, no_return, step, twice }
+
+fn blocker_of(driver: Driver) -> Blocker {
+  copy (driver.stuck()?.blockers.first() else panic("the run should be stuck"))
+}
+
+// The compensation of "b" was refused.
+fn stuck_undoing() -> Driver {
+  var driver = Driver(sequence([step("a"), step("b", twice), step("c")]))
+  driver.complete(["a", "b"])
+  driver.answer("do c", :refused)
+  _ = driver.advance(0)
+  driver.answer("undo b", :refused)
+  _ = driver.advance(0)
+  driver
+}
+
+test "retry gives a blocker all of its attempts again" {
+  var driver = stuck_undoing()
+  driver.run.retry()
+  expect driver.advance(0) == "undo b" and driver.advance(10) == ""
+  expect driver.advance(11) == "undo b" and driver.advance(21) == ""
+  expect blocker_of(driver).in_doubt == driver.tickets("undo b")[1..]
+}
+
+test "a blocker's work can be done by hand" {
+  var driver = stuck_undoing()
+  driver.run.report(blocker_of(driver).ticket, :succeeded(0))
+  expect driver.advance(1) == "undo a"
+}
+
+test "a point of no return in doubt can be ruled out by hand" {
+  var driver = Driver(sequence([step("book"), no_return("pay", twice)]))
+  driver.complete(["book"])
+  expect driver.advance(10) == "" and driver.advance(11) == "do pay" and driver.advance(21) == ""
+
+  [first, second] = blocker_of(driver).in_doubt else panic("both attempts should be in doubt")
+  driver.run.report(first, :failed)
+  expect driver.advance(22) == ""
+  driver.run.report(second, :failed)
+  expect driver.advance(23) == "undo book"
+}
+
+test "a lost command is reissued at once, even if it had only one attempt" {
+  var driver = Driver(step("a"))
+  _ = driver.advance(0)
+  driver.run.reissue()
+  expect driver.advance(1) == "do a" and driver.sent[1].ticket != driver.sent[0].ticket
+
+  // The original may still have gone through.
+  driver.answer("do a", :failed)
+  expect driver.advance(2) == "undo a"
+  driver.run.reissue()
+  expect driver.advance(3) == "undo a"
+}
+
+test "an aborted run compensates a lost command instead of reissuing it" {
+  var driver = Driver(step("a"))
+  expect driver.advance(0) == "do a" and driver.run.abort() == :accepted
+  driver.run.reissue()
+  expect driver.advance(1) == "undo a"
+}
