@@ -7,6 +7,8 @@ pub module
 
 part src/plan, src/step, src/course, src/status
 
+import bytes { Bytes }
+import json { Json }
 import ./src/policy as policies
 import ./src/progress { Progress }
 
@@ -18,7 +20,7 @@ pub type Setback = progress.Setback
 pub type Direction = forward | backward
 
 // Identifies one command of a run. `step` is the step's place in the plan, as it was written.
-pub data Ticket { step: Size, direction: Direction, attempt: Size }
+pub data Ticket is Json, Bytes { step: Size, direction: Direction, attempt: Size }
 
 // Carry out `action`, and report its outcome with `ticket` before the deadline.
 pub data Command<Action: Owned, Result: Owned> {
@@ -55,10 +57,16 @@ UnknownTicket is Shown {
   fn text(self) -> Text { "the run has sent no command with {@ticket}" }
 }
 
+// A run is plain data that includes its plan, so a saved one isn't affected by a later change to
+// the code that made the plan.
 pub type Run<Action: Owned + Copy, Result: Owned + Copy> {
   steps: List<Step<Action, Result>>,
   pub readonly cause: Cause? = none,
 }
+
+pub Run<Action: Owned + Copy + Json, Result: Owned + Copy + Json> is Json
+pub Run<Action: Owned + Copy + Bytes<For>, Result: Owned + Copy + Bytes<For>> is Bytes
+Run is Equal
 
 // Makes a run in which nothing has happened yet. The first `advance` starts it.
 pub fn Run.new(take plan: Plan<Action>) -> Run<Action, Result> fails DuplicateName {

@@ -3,12 +3,12 @@ part of saga
 
 type Undo<Action: Owned> = by(action: Action, policy: Policy) | not_needed | impossible
 
-type PlannedStep<Action: Owned> {
+data PlannedStep<Action: Owned> {
   name: Text,
   action: Action,
   policy: Policy,
   undo: Undo<Action>,
-  rank: Int = 0,
+  rank: Int,
 }
 
 // A plan is a flat list, however deeply it's nested. The steps are listed as they were written, and
@@ -66,7 +66,7 @@ fn single_step<Action: Owned>(
   policy: Policy,
   take undo: Undo<Action>,
 ) -> Plan<Action> {
-  Plan { steps: [PlannedStep { name, action, policy, undo }] }
+  Plan { steps: [PlannedStep { name, action, policy, undo, rank: 0 }] }
 }
 
 fn Plan.add_after(edit self, take other: Plan<Action>) {

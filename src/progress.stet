@@ -1,4 +1,6 @@
 // Tracks the attempts at one action: which may have taken effect, and when the next is due.
+import bytes { Bytes }
+import json { Json }
 import ./policy { Policy }
 
 // What came of a command.
@@ -23,17 +25,27 @@ pub type Phase<Result: Owned> =
   | given_up(Setback)
   | succeeded(Result)
 
-// Attempts are numbered from 1, and no number is used twice.
+// Attempts are numbered from 1, and no number is used twice. The fields have no defaults, so that a
+// saved run that has lost one is rejected instead of forgetting an attempt.
 pub type Progress<Result: Owned> {
-  pub readonly phase: Phase<Result> = :ready,
-  pub readonly sent: Size = 0,
+  pub readonly phase: Phase<Result>,
+  pub readonly sent: Size,
   // The attempts that haven't been reported to have had no effect. It isn't enough to know about
   // the latest, since one that timed out may still go through after its retry was refused.
-  pub readonly in_doubt: List<Size> = [],
-  setbacks: Size = 0,
+  pub readonly in_doubt: List<Size>,
+  setbacks: Size,
 }
+  claim every attempt in @in_doubt { 1 <= attempt <= @sent }
+  claim if @sent == 0 { @phase is :ready }
+  claim if @phase is :awaiting(_) { @in_doubt.has(@sent) }
 
-pub fn Progress.new() -> Progress<Result> { Progress {} }
+pub Progress<Result: Owned + Json> is Json
+pub Progress<Result: Owned + Bytes<For>> is Bytes
+Progress is Equal
+
+pub fn Progress.new() -> Progress<Result> {
+  Progress { phase: :ready, sent: 0, in_doubt: [], setbacks: 0 }
+}
 
 pub fn Progress.has_succeeded(self) -> Bool { @phase is :succeeded(_) }
 

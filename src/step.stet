@@ -1,7 +1,7 @@
 // One step of a run: its action, its compensation, and how far each has got.
 part of saga
 
-type Step<Action: Owned, Result: Owned> {
+data Step<Action: Owned, Result: Owned> {
   planned: PlannedStep<Action>,
   forward: Progress<Result>,
   backward: Progress<Result>,
