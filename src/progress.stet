@@ -85,6 +85,8 @@ pub fn Progress.send(edit self, policy: Policy, now: Moment) -> Moment {
 // Notes the outcome of an attempt that has been sent. A success counts whichever attempt it's from,
 // and the first one is final. Anything else only ends the wait if it's from the latest attempt.
 pub fn Progress.record(edit self, attempt: Size, take outcome: Outcome<Result>) {
+  require 1 <= attempt <= @sent
+
   if @has_succeeded() { return }
 
   setback: Setback = match take outcome {
@@ -97,8 +99,8 @@ pub fn Progress.record(edit self, attempt: Size, take outcome: Outcome<Result>) 
     :unknown => :unknown
   }
 
-  if setback is not :unknown { @in_doubt.retain(other => other != attempt) }
   if attempt == @sent and @is_in_flight() { @phase = :ended(setback) }
+  if setback is not :unknown { @in_doubt.retain(other => other != attempt) }
 }
 
 // Times out an attempt that's overdue. After any setback, it schedules a retry or gives up.
