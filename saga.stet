@@ -5,7 +5,7 @@
 
 pub module
 
-part src/plan, src/step, src/course, src/status
+part src/plan, src/step, src/course, src/status, src/rules
 
 import bytes { Bytes }
 import json { Json }
@@ -63,6 +63,9 @@ pub type Run<Action: Owned + Copy, Result: Owned + Copy> {
   steps: List<Step<Action, Result>>,
   pub readonly cause: Cause? = none,
 }
+  claim every current in @steps {
+    if current.backward.sent > 0 { @cause is not none and current.planned.undo is :by(_, _) }
+  }
 
 pub Run<Action: Owned + Copy + Json, Result: Owned + Copy + Json> is Json
 pub Run<Action: Owned + Copy + Bytes<For>, Result: Owned + Copy + Bytes<For>> is Bytes
@@ -119,19 +122,110 @@ pub fn Run.reissue(edit self) {
 // Acts on the time and on all that has been reported, and returns the commands to carry out now.
 // They're independent, so they can all run at once.
 pub fn Run.advance(edit self, now: Moment) -> List<Command<Action, Result>> {
+  // A step only starts after those that it follows, and never once compensation has begun.
+  claim every command in result {
+    if command.ticket.direction is :forward { may_do(old @steps, command.ticket.step) }
+  }
+
+  // A step is only compensated after those that follow it, and never past a point of no return.
+  claim every command in result {
+    if command.ticket.direction is :backward { may_undo(old @steps, command.ticket.step) }
+  }
+
+  // A step doesn't wait for any branch beside it, either to start or to be compensated.
+  claim every index in 0..@steps.size {
+    if @cause is none
+        and is_next_to_do(old @steps, index)
+        and (old @steps)[index].forward.phase is :ready {
+      result.any(command => command.ticket.step == index and command.ticket.direction is :forward)
+    }
+  }
+
+  claim every index in 0..@steps.size {
+    if @cause is not none
+        and can_turn_back(old @steps)
+        and is_next_to_undo(old @steps, index)
+        and (old @steps)[index].backward.phase is :ready {
+      result.any(command => command.ticket.step == index and command.ticket.direction is :backward)
+    }
+  }
+
+  // Each command is the plan's action for its step, and is in doubt from now on.
+  claim every command in result { is_on_record(@steps, command) }
+  claim forgets_nothing(old @steps, @steps)
+
+  @observe(now)
+
+  course = @course()
+  ready = ready_steps(@steps, course)
+  send_due(edit @steps, ready, course.direction, now)
+}
+
+fn Run.observe(edit self, now: Moment) {
+  claim @steps.size == old @steps.size
+  claim every i, before in old @steps { only_waited(before, @steps[i]) }
+  claim if old @cause is not none { @cause is not none }
+
   for edit current in @steps {
     current.observe(now)
     if @cause is none and current.forward.phase is :given_up(setback) {
       @cause = :gave_up(current.planned.name, setback)
     }
   }
+}
 
-  course = @course()
+fn send_due<Action: Owned + Copy, Result: Owned + Copy>(
+  edit steps: [Step<Action, Result>],
+  ready: [Size],
+  direction: Direction,
+  now: Moment,
+) -> List<Command<Action, Result>> {
+  proved require every index in ready { index < steps.size }
+  claim forgets_nothing(old steps, steps)
+  claim every command in result {
+    command.ticket.direction == direction
+      and ready.has(command.ticket.step)
+      and is_on_record(steps, command)
+  }
+
+  claim every index in ready {
+    if attempts_of((old steps)[index], direction).phase is :ready {
+      result.any(command => command.ticket.step == index)
+    }
+  }
+
+  claim every i, current in steps {
+    current.backward.sent == (old steps)[i].backward.sent
+      or (direction is :backward and current.planned.undo is :by(_, _))
+  }
+
   var commands = List<Command<Action, Result>>()
-  for index in ready_steps(@steps, course) {
-    edit current = @steps[index]
-    if current.progress(course.direction).is_due(now) {
-      commands.push(current.send(index, course.direction, now))
+  for at, index in ready {
+    invariant forgets_nothing(old steps, steps)
+    invariant every command in commands {
+      command.ticket.direction == direction
+        and ready.has(command.ticket.step)
+        and is_on_record(steps, command)
+    }
+
+    invariant every i, current in steps {
+      identical(current, (old steps)[i]) or commands.any(command => command.ticket.step == i)
+    }
+
+    invariant every done in ready[..at] {
+      if attempts_of((old steps)[done], direction).phase is :ready {
+        commands.any(command => command.ticket.step == done)
+      }
+    }
+
+    invariant every i, current in steps {
+      current.backward.sent == (old steps)[i].backward.sent
+        or (direction is :backward and current.planned.undo is :by(_, _))
+    }
+
+    edit current = steps[index]
+    if current.progress(direction).is_due(now) {
+      commands.push(current.send(index, direction, now))
     }
   }
 

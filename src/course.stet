@@ -44,8 +44,26 @@ fn ready_steps<Action: Owned, Result: Owned>(
 
 // Returns the steps that haven't succeeded, but follow only steps that have.
 fn ready_to_do<Action: Owned, Result: Owned>(steps: [Step<Action, Result>]) -> List<Size> {
+  claim every index in result { index < steps.size and is_next_to_do(steps, index) }
+  claim every index in 0..steps.size {
+    if is_next_to_do(steps, index) { result.has(index) }
+  }
+
   var ready = List<Size>(), lowest_unfinished = Int.max_value()
   for index, current in steps {
+    invariant every i in 0..index {
+      has_worked(steps[i].forward) or steps[i].planned.rank >= lowest_unfinished
+    }
+
+    invariant lowest_unfinished == Int.max_value() or any i in 0..index {
+      not has_worked(steps[i].forward) and steps[i].planned.rank == lowest_unfinished
+    }
+
+    invariant every i in ready { i < index and is_next_to_do(steps, i) }
+    invariant every i in 0..index {
+      if is_next_to_do(steps, i) { ready.has(i) }
+    }
+
     if not current.forward.has_succeeded() and current.planned.rank <= lowest_unfinished {
       ready.push(index)
       lowest_unfinished = current.planned.rank
@@ -58,8 +76,26 @@ fn ready_to_do<Action: Owned, Result: Owned>(steps: [Step<Action, Result>]) -> L
 // Returns the steps that need compensating, and are followed only by steps that have been unwound.
 // One that's in flight is first given until its deadline, so that its compensation seldom races it.
 fn ready_to_undo<Action: Owned, Result: Owned>(steps: [Step<Action, Result>]) -> List<Size> {
+  claim every index in result { index < steps.size and is_next_to_undo(steps, index) }
+  claim every index in 0..steps.size {
+    if is_next_to_undo(steps, index) { result.has(index) }
+  }
+
   var ready = List<Size>(), highest_remaining = Int.min_value()
   for index, current in reverse steps {
+    invariant every i in index..steps.size {
+      not holds_up_undo(steps[i]) or steps[i].planned.rank <= highest_remaining
+    }
+
+    invariant highest_remaining == Int.min_value() or any i in index..steps.size {
+      holds_up_undo(steps[i]) and steps[i].planned.rank == highest_remaining
+    }
+
+    invariant every i in ready { index <= i < steps.size and is_next_to_undo(steps, i) }
+    invariant every i in index..steps.size {
+      if is_next_to_undo(steps, i) { ready.has(i) }
+    }
+
     if not current.is_unwound() and current.planned.rank >= highest_remaining {
       if not current.is_in_flight() { ready.push(index) }
       highest_remaining = current.planned.rank

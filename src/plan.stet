@@ -15,6 +15,8 @@ data PlannedStep<Action: Owned> {
 // ranked as if the branches of each parallel group had been written in the opposite order. So one
 // step follows another exactly when it has both a later place and a higher rank.
 pub type Plan<Action: Owned> { steps: List<PlannedStep<Action>> = [], lowest_rank: Int = 0 }
+  claim every planned in @steps { @lowest_rank <= planned.rank < @lowest_rank + @steps.size }
+  claim -@steps.size <= @lowest_rank <= 0
 
 // A step that the action `undo` compensates for. That has the step's own policy unless it's given
 // another.
@@ -70,21 +72,43 @@ fn single_step<Action: Owned>(
 }
 
 fn Plan.add_after(edit self, take other: Plan<Action>) {
-  append_ranked_from(edit @steps, other, @lowest_rank + @steps.size)
+  claim joins(old @steps, old other.steps, @steps)
+  claim every i in 0..old @steps.size {
+    every j in old @steps.size..@steps.size { @steps[i].rank < @steps[j].rank }
+  }
+
+  @steps.append(other.ranked_from(@lowest_rank + @steps.size))
 }
 
 fn Plan.add_beside(edit self, take other: Plan<Action>) {
+  claim joins(old @steps, old other.steps, @steps)
+  claim every i in 0..old @steps.size {
+    every j in old @steps.size..@steps.size { @steps[i].rank > @steps[j].rank }
+  }
+
   @lowest_rank -= other.steps.size
-  append_ranked_from(edit @steps, other, @lowest_rank)
+  @steps.append(other.ranked_from(@lowest_rank))
 }
 
-fn append_ranked_from<Action: Owned>(
-  edit steps: List<PlannedStep<Action>>,
-  take other: Plan<Action>,
-  lowest_rank: Int,
-) {
-  shift = lowest_rank - other.lowest_rank
-  var added = take other.steps
-  for edit planned in added { planned.rank += shift }
-  steps.append(added)
+fn Plan.ranked_from(take self, lowest_rank: Int) -> List<PlannedStep<Action>> {
+  shift = lowest_rank - @lowest_rank
+  var steps = take @steps
+  for edit planned in steps { planned.rank += shift }
+  steps
+}
+
+// Whether `whole` is the steps of `first` and then those of `second`, each in the order that it
+// had.
+spec fn joins<Action: Owned>(
+  first: [PlannedStep<Action>],
+  second: [PlannedStep<Action>],
+  whole: [PlannedStep<Action>],
+) -> Bool {
+  whole.size == first.size + second.size
+    and identical(whole[..first.size], first)
+    and every i, planned in second {
+      moved = whole[first.size + i]
+      identical(PlannedStep { ..moved, rank: planned.rank }, planned)
+        and moved.rank - whole[first.size].rank == planned.rank - second[0].rank
+    }
 }

@@ -127,3 +127,20 @@ pub fn Progress.revive(edit self) {
   @phase = :ready
   @setbacks = 0
 }
+
+// Whether what was known of the attempts in `before` is still known, though there may be new ones.
+pub spec fn Progress.remembers(self, before: Progress<Result>) -> Bool {
+  @sent >= before.sent
+    and (@phase is :succeeded(_)) == (before.phase is :succeeded(_))
+    and (every attempt in before.in_doubt { @in_doubt.has(attempt) })
+    and (every attempt in @in_doubt { attempt > before.sent or before.in_doubt.has(attempt) })
+    and (@phase is not :awaiting(_) or @sent > before.sent or before.phase is :awaiting(_))
+}
+
+pub spec fn Progress.only_waited(self, before: Progress<Result>) -> Bool {
+  @sent == before.sent
+    and @in_doubt == before.in_doubt
+    and (@phase is :succeeded(_)) == (before.phase is :succeeded(_))
+    and (@phase is not :awaiting(_) or before.phase is :awaiting(_))
+    and (@phase is :ready or before.phase is not :ready)
+}

@@ -1,0 +1,118 @@
+// The terms that the claims are written in. They're kept apart from the code's own helpers, so that
+// a slip in one of those can't change a claim too.
+part of saga
+
+spec fn has_worked<Result: Owned>(attempts: Progress<Result>) -> Bool {
+  attempts.phase is :succeeded(_)
+}
+
+spec fn may_have_worked<Result: Owned>(attempts: Progress<Result>) -> Bool {
+  has_worked(attempts) or attempts.in_doubt.size > 0
+}
+
+// The step may have left something behind, and it hasn't been compensated.
+spec fn remains<Action: Owned, Result: Owned>(subject: Step<Action, Result>) -> Bool {
+  subject.planned.undo is not :not_needed
+    and may_have_worked(subject.forward)
+    and not has_worked(subject.backward)
+}
+
+spec fn is_awaited<Action: Owned, Result: Owned>(subject: Step<Action, Result>) -> Bool {
+  subject.forward.phase is :awaiting(_) or subject.backward.phase is :awaiting(_)
+}
+
+spec fn holds_up_undo<Action: Owned, Result: Owned>(subject: Step<Action, Result>) -> Bool {
+  remains(subject) or is_awaited(subject)
+}
+
+spec fn follows<Action: Owned, Result: Owned>(
+  steps: [Step<Action, Result>],
+  later: Int,
+  earlier: Int,
+) -> Bool {
+  0 <= earlier < later < steps.size and steps[earlier].planned.rank < steps[later].planned.rank
+}
+
+spec fn is_next_to_do<Action: Owned, Result: Owned>(
+  steps: [Step<Action, Result>],
+  index: Int,
+) -> Bool {
+  0 <= index < steps.size and not has_worked(steps[index].forward) and every i in 0..steps.size {
+    if follows(steps, index, i) { has_worked(steps[i].forward) }
+  }
+}
+
+spec fn is_next_to_undo<Action: Owned, Result: Owned>(
+  steps: [Step<Action, Result>],
+  index: Int,
+) -> Bool {
+  0 <= index < steps.size
+    and remains(steps[index])
+    and not is_awaited(steps[index])
+    and every i in 0..steps.size {
+      if follows(steps, i, index) { not holds_up_undo(steps[i]) }
+    }
+}
+
+spec fn may_do<Action: Owned, Result: Owned>(steps: [Step<Action, Result>], index: Int) -> Bool {
+  is_next_to_do(steps, index) and every other in steps { other.backward.sent == 0 }
+}
+
+spec fn may_undo<Action: Owned, Result: Owned>(steps: [Step<Action, Result>], index: Int) -> Bool {
+  0 <= index < steps.size
+    and remains(steps[index])
+    and (every i in 0..steps.size {
+      if follows(steps, i, index) { not remains(steps[i]) }
+    })
+    and can_turn_back(steps)
+}
+
+// No point of no return may have been passed.
+spec fn can_turn_back<Action: Owned, Result: Owned>(steps: [Step<Action, Result>]) -> Bool {
+  every other in steps {
+    other.planned.undo is not :impossible or not may_have_worked(other.forward)
+  }
+}
+
+spec fn attempts_of<Action: Owned, Result: Owned>(
+  subject: Step<Action, Result>,
+  direction: Direction,
+) -> Progress<Result> {
+  if direction is :forward { subject.forward } else { subject.backward }
+}
+
+spec fn is_on_record<Action: Owned, Result: Owned>(
+  steps: [Step<Action, Result>],
+  command: Command<Action, Result>,
+) -> Bool {
+  ticket = command.ticket
+  sender = steps.get(ticket.step) else return false
+  is_planned = match ticket.direction {
+    :forward => identical(sender.planned.action, command.action)
+    :backward => sender.planned.undo is :by(action, _) and identical(action, command.action)
+  }
+
+  is_planned and attempts_of(sender, ticket.direction).in_doubt.has(ticket.attempt)
+}
+
+// The plan is the same, and so is all that's known of the attempts that had been made.
+spec fn forgets_nothing<Action: Owned, Result: Owned>(
+  before: [Step<Action, Result>],
+  after: [Step<Action, Result>],
+) -> Bool {
+  after.size == before.size and every i, was in before {
+    identical(after[i].planned, was.planned)
+      and after[i].forward.remembers(was.forward)
+      and after[i].backward.remembers(was.backward)
+  }
+}
+
+// Time has passed, but nothing has been sent or heard.
+spec fn only_waited<Action: Owned, Result: Owned>(
+  before: Step<Action, Result>,
+  after: Step<Action, Result>,
+) -> Bool {
+  identical(after.planned, before.planned)
+    and after.forward.only_waited(before.forward)
+    and after.backward.only_waited(before.backward)
+}
