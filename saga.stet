@@ -66,6 +66,7 @@ pub type Run<Action: Owned + Copy, Result: Owned + Copy> {
   claim every current in @steps {
     if current.backward.sent > 0 { @cause is not none and current.planned.undo is :by(_, _) }
   }
+  claim every pub method except [report] { forgets_nothing(old @steps, @steps) }
 
 pub Run<Action: Owned + Copy + Json, Result: Owned + Copy + Json> is Json
 pub Run<Action: Owned + Copy + Bytes<For>, Result: Owned + Copy + Bytes<For>> is Bytes
@@ -84,6 +85,34 @@ pub fn Run.new(take plan: Plan<Action>) -> Run<Action, Result> fails DuplicateNa
 
 // Notes what came of a command. Outcomes may arrive late, in any order and more than once.
 pub fn Run.report(edit self, ticket: Ticket, take outcome: Outcome<Result>) fails UnknownTicket {
+  claim fails == not (old self).is_sent(ticket)
+  claim if succeeds { @has_heard(ticket, old outcome) }
+  claim if fails or (old self).has_heard(ticket, old outcome) { identical(self, old self) }
+
+  claim every other: Ticket {
+    every heard: Outcome<Result> {
+      if (old self).has_heard(other, heard) { @has_heard(other, heard) }
+    }
+  }
+
+  // An outcome says no more than it should: only a failure rules out an attempt, only a success
+  // completes an action, and neither affects any other.
+  claim every other: Ticket {
+    is_ruled_out = other == ticket and old outcome is :failed | :refused
+    if (old self).is_in_doubt(other) and not is_ruled_out { @is_in_doubt(other) }
+  }
+
+  claim @steps.size == old @steps.size and every index, before in old @steps {
+    identical(@steps[index].planned, before.planned) and every direction: Direction {
+      is_success = succeeds
+        and ticket.step == index
+        and ticket.direction == direction
+        and old outcome is :succeeded(_)
+      has_worked(attempts_of(@steps[index], direction))
+        == (is_success or has_worked(attempts_of(before, direction)))
+    }
+  }
+
   if not @has_sent(ticket) { fail UnknownTicket { ticket } }
   @steps[ticket.step].progress(ticket.direction).record(ticket.attempt, outcome)
 }
@@ -152,7 +181,6 @@ pub fn Run.advance(edit self, now: Moment) -> List<Command<Action, Result>> {
 
   // Each command is the plan's action for its step, and is in doubt from now on.
   claim every command in result { is_on_record(@steps, command) }
-  claim forgets_nothing(old @steps, @steps)
 
   @observe(now)
 

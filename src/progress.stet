@@ -144,3 +144,14 @@ pub spec fn Progress.only_waited(self, before: Progress<Result>) -> Bool {
     and (@phase is not :awaiting(_) or before.phase is :awaiting(_))
     and (@phase is :ready or before.phase is not :ready)
 }
+
+// Whether there's nothing more to learn from this outcome of this attempt.
+pub spec fn Progress.has_heard(self, attempt: Int, outcome: Outcome<Result>) -> Bool {
+  if @phase is :succeeded(_) { return true }
+  is_awaited = attempt == @sent and @phase is :awaiting(_)
+  match outcome {
+    :succeeded(_) => false
+    :failed | :refused => not is_awaited and every other in @in_doubt { other != attempt }
+    :unknown => not is_awaited
+  }
+}

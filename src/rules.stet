@@ -116,3 +116,30 @@ spec fn only_waited<Action: Owned, Result: Owned>(
     and after.forward.only_waited(before.forward)
     and after.backward.only_waited(before.backward)
 }
+
+pub spec fn Run.is_sent(self, ticket: Ticket) -> Bool {
+  @steps.get(ticket.step) is some(sender)
+    and 1 <= ticket.attempt <= attempts_of(sender, ticket.direction).sent
+}
+
+pub spec fn Run.has_heard(self, ticket: Ticket, outcome: Outcome<Result>) -> Bool {
+  @is_sent(ticket)
+    and attempts_of(@steps[ticket.step], ticket.direction).has_heard(ticket.attempt, outcome)
+}
+
+pub spec fn Run.is_in_doubt(self, ticket: Ticket) -> Bool {
+  @steps.get(ticket.step) is some(sender)
+    and attempts_of(sender, ticket.direction).in_doubt.has(ticket.attempt)
+}
+
+pub spec fn Run.is_compensated(self, index: Int) -> Bool {
+  @steps.get(index) is some(subject) and has_worked(subject.backward)
+}
+
+pub spec fn Run.has_nothing_to_undo(self, index: Int) -> Bool {
+  @steps.get(index) is some(subject) and subject.planned.undo is :not_needed
+}
+
+pub spec fn Run.is_point_of_no_return(self, index: Int) -> Bool {
+  @steps.get(index) is some(subject) and subject.planned.undo is :impossible
+}

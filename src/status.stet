@@ -33,6 +33,25 @@ pub data Blocker {
 }
 
 pub fn Run.status(self) -> Status {
+  claim if result is :completed {
+    every current in @steps { has_worked(current.forward) and current.backward.sent == 0 }
+  }
+
+  claim if result is :aborted {
+    every current in @steps { not remains(current) }
+  }
+
+  // A stuck run names every step that remains, unless it has to go forward.
+  claim if result is :stuck(stuck) {
+    if stuck.course is :forward {
+      not can_turn_back(@steps) or @cause is none
+    } else {
+      every current in @steps {
+        if remains(current) { stuck.to_undo.has(current.planned.name) }
+      }
+    }
+  }
+
   course = @course()
   if @is_busy() {
     return if course is :backward { :compensating } else { :running }

@@ -1,0 +1,106 @@
+// Laws about whole runs. This file is only here for its proofs, so the package's users can't import
+// it.
+import ./saga { Outcome, Run, Ticket }
+
+// Everything that can happen to a run.
+pub type Event = advance(Moment) | report(Ticket, Outcome<Int>) | abort | retry | reissue
+
+inline fn apply(edit run: Run<Int, Int>, event: Event) {
+  match event {
+    :advance(now) => _ = run.advance(now)
+    :report(ticket, outcome) => run.report(ticket, outcome) catch _ {}
+    :abort => _ = run.abort()
+    :retry => run.retry()
+    :reissue => run.reissue()
+  }
+}
+
+spec fn reports_failure(events: [Event], sent: Ticket) -> Bool {
+  any event in events {
+    event is :report(ticket, :failed | :refused) and ticket == sent
+  }
+}
+
+spec fn reports_compensation(events: [Event], step: Int) -> Bool {
+  any event in events {
+    event is :report(ticket, :succeeded(_))
+      and ticket.step == step
+      and ticket.direction is :backward
+  }
+}
+
+// Once a step's command has gone out, the run never says that it's aborted unless it has been told
+// that the command had no effect or that the step was compensated, or the step has nothing to undo.
+pub fn leaves_nothing_behind(
+  edit run: Run<Int, Int>,
+  now: Moment,
+  pick: Size,
+  events: [Event],
+) -> ProofOnly<Bool> {
+  claim result
+
+  sent = run.advance(now).get(pick)?.ticket else return proof_only(true)
+  if sent.direction is :backward { return proof_only(true) }
+
+  spec is_exempt = run.has_nothing_to_undo(sent.step)
+  for at, event in events {
+    invariant run.has_nothing_to_undo(sent.step) == is_exempt
+    invariant run.is_in_doubt(sent) or reports_failure(events[..at], sent)
+    invariant not run.is_compensated(sent.step) or reports_compensation(events[..at], sent.step)
+
+    apply(edit run, event)
+  }
+
+  status = run.status()
+  proof_only(
+    status is not :aborted
+      or is_exempt
+      or reports_failure(events, sent)
+      or reports_compensation(events, sent.step)
+  )
+}
+
+// Once the command for a point of no return has gone out, the run never sends a compensation unless
+// it has been told that the command had no effect.
+pub fn never_turns_back(
+  edit run: Run<Int, Int>,
+  now: Moment,
+  pick: Size,
+  events: [Event],
+  later: Moment,
+) -> ProofOnly<Bool> {
+  claim result
+
+  sent = run.advance(now).get(pick)?.ticket else return proof_only(true)
+  spec is_final = run.is_point_of_no_return(sent.step)
+  for at, event in events {
+    invariant run.is_point_of_no_return(sent.step) == is_final
+    invariant run.is_in_doubt(sent) or reports_failure(events[..at], sent)
+
+    apply(edit run, event)
+  }
+
+  goes_forward = run.advance(later).all(command => command.ticket.direction is :forward)
+  proof_only(goes_forward or not is_final or reports_failure(events, sent))
+}
+
+// Reporting an outcome again changes nothing, whatever has happened in between.
+pub fn ignores_a_duplicate(
+  edit run: Run<Int, Int>,
+  ticket: Ticket,
+  outcome: Outcome<Int>,
+  events: [Event],
+) -> Bool {
+  claim result
+
+  run.report(ticket, outcome) catch _ { return true }
+  for event in events {
+    invariant run.has_heard(ticket, outcome)
+
+    apply(edit run, event)
+  }
+
+  before = copy run
+  run.report(ticket, outcome) catch _ { return false }
+  run == before
+}
