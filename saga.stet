@@ -5,6 +5,8 @@
 
 pub module
 
+must only panic explicitly
+
 part src/plan, src/step, src/course, src/status, src/rules
 
 import bytes { Bytes }

@@ -90,7 +90,7 @@ fn Plan.add_beside(edit self, take other: Plan<Action>) {
   @steps.append(other.ranked_from(@lowest_rank))
 }
 
-fn Plan.ranked_from(take self, lowest_rank: Int) -> List<PlannedStep<Action>> {
+inline fn Plan.ranked_from(take self, lowest_rank: Int) -> List<PlannedStep<Action>> {
   shift = lowest_rank - @lowest_rank
   var steps = take @steps
   for edit planned in steps { planned.rank += shift }
