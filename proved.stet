@@ -44,7 +44,6 @@ pub fn leaves_nothing_behind(
 
   spec is_exempt = run.has_nothing_to_undo(sent.step)
   for at, event in events {
-    invariant run.has_nothing_to_undo(sent.step) == is_exempt
     invariant run.is_in_doubt(sent) or reports_failure(events[..at], sent)
     invariant not run.is_compensated(sent.step) or reports_compensation(events[..at], sent.step)
 
@@ -74,7 +73,6 @@ pub fn never_turns_back(
   sent = run.advance(now).get(pick)?.ticket else return proof_only(true)
   spec is_final = run.is_point_of_no_return(sent.step)
   for at, event in events {
-    invariant run.is_point_of_no_return(sent.step) == is_final
     invariant run.is_in_doubt(sent) or reports_failure(events[..at], sent)
 
     apply(edit run, event)

@@ -230,27 +230,9 @@ fn send_due<Action: Owned + Copy, Result: Owned + Copy>(
   }
 
   var commands = List<Command<Action, Result>>()
-  for at, index in ready {
-    invariant forgets_nothing(old steps, steps)
-    invariant every command in commands {
-      command.ticket.direction == direction
-        and ready.has(command.ticket.step)
-        and is_on_record(steps, command)
-    }
-
+  for index in ready {
     invariant every i, current in steps {
       identical(current, (old steps)[i]) or commands.any(command => command.ticket.step == i)
-    }
-
-    invariant every done in ready[..at] {
-      if attempts_of((old steps)[done], direction).phase is :ready {
-        commands.any(command => command.ticket.step == done)
-      }
-    }
-
-    invariant every i, current in steps {
-      current.backward.sent == (old steps)[i].backward.sent
-        or (direction is :backward and current.planned.undo is :by(_, _))
     }
 
     edit current = steps[index]

@@ -59,11 +59,6 @@ fn ready_to_do<Action: Owned, Result: Owned>(steps: [Step<Action, Result>]) -> L
       not has_worked(steps[i].forward) and steps[i].planned.rank == lowest_unfinished
     }
 
-    invariant every i in ready { i < index and is_next_to_do(steps, i) }
-    invariant every i in 0..index {
-      if is_next_to_do(steps, i) { ready.has(i) }
-    }
-
     if not current.forward.has_succeeded() and current.planned.rank <= lowest_unfinished {
       ready.push(index)
       lowest_unfinished = current.planned.rank
@@ -89,11 +84,6 @@ fn ready_to_undo<Action: Owned, Result: Owned>(steps: [Step<Action, Result>]) ->
 
     invariant highest_remaining == Int.min_value() or any i in index..steps.size {
       holds_up_undo(steps[i]) and steps[i].planned.rank == highest_remaining
-    }
-
-    invariant every i in ready { index <= i < steps.size and is_next_to_undo(steps, i) }
-    invariant every i in index..steps.size {
-      if is_next_to_undo(steps, i) { ready.has(i) }
     }
 
     if not current.is_unwound() and current.planned.rank >= highest_remaining {
