@@ -101,3 +101,18 @@ test "an abort before the start sends nothing, and one after the end is too late
   expect late.run.abort() == :too_late and late.advance(1) == ""
   expect late.run.status() == :completed
 }
+
+test "the cause of an abort is whatever came first" {
+  var driver = Driver(parallel([step("a"), step("b")]))
+  _ = driver.advance(0)
+  driver.answer("do b", :refused)
+  expect driver.advance(1) == "" and driver.run.abort() == :accepted
+  expect driver.advance(10) == "undo a" and driver.run.cause == :gave_up("b", :refused)
+}
+
+test "every stuck branch is reported, in the plan's order" {
+  var driver = Driver(parallel([step("a"), step("b")]))
+  _ = driver.advance(0)
+  expect driver.advance(10) == "undo b, undo a" and driver.advance(20) == ""
+  expect driver.stuck() is some(stuck) and stuck.blockers.map(blocker => blocker.name) == ["a", "b"]
+}
