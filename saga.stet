@@ -38,6 +38,17 @@ pub data Command<Action: Owned, Result: Owned> {
 // The first thing that made a run want to turn back.
 pub type Cause = requested | gave_up(name: Text, setback: Setback)
 
+Cause is Json, Bytes
+
+pub Cause is Shown {
+  fn text(self) -> Text {
+    match self {
+      :requested => "an abort was requested"
+      :gave_up(name, setback) => "gave up on {name} ({setback})"
+    }
+  }
+}
+
 pub type AbortAnswer =
   | accepted
   // A point of no return is in doubt. The run will be undone if that turns out to have failed.

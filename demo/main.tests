@@ -5,11 +5,11 @@ test "the trip is booked, though the hotel has to be asked twice" with scenarios
     ran = run_command("")
     expect ran.exit_code == 0 and read_file("trip.json") is none
     expect ran.stdout.lines() == [
-      `book("flight"): succeeded("flight-42")`,
+      `book("flight"): succeeded with flight-42`,
       `book("hotel"): unknown`,
-      `book("hotel"): succeeded("hotel-42")`,
-      `charge("visa"): succeeded("receipt-7")`,
-      `send_itinerary: succeeded("message-1")`,
+      `book("hotel"): succeeded with hotel-42`,
+      `charge("visa"): succeeded with receipt-7`,
+      `send_itinerary: succeeded with message-1`,
       "The trip is completed.",
     ]
   })
@@ -24,10 +24,10 @@ test "a trip that's killed partway carries on, and a declined card cancels it" w
     ran = run_command("")
     expect ran.exit_code == 0
     expect ran.stdout.lines() == [
-      `book("hotel"): succeeded("hotel-42")`,
+      `book("hotel"): succeeded with hotel-42`,
       `charge("declined"): refused`,
-      `cancel("hotel"): succeeded("refund for hotel-42")`,
-      `cancel("flight"): succeeded("refund for flight-42")`,
+      `cancel("hotel"): succeeded with refund for hotel-42`,
+      `cancel("flight"): succeeded with refund for flight-42`,
       "The trip is aborted.",
     ]
   })

@@ -13,6 +13,17 @@ pub type Outcome<Result: Owned> =
   // It may or may not take effect, as when a connection breaks. This is treated like a timeout.
   | unknown
 
+pub Outcome<Result: Owned + Shown> is Shown {
+  fn text(self) -> Text {
+    match self {
+      :succeeded(value) => "succeeded with {value}"
+      :failed => "failed"
+      :refused => "refused"
+      :unknown => "unknown"
+    }
+  }
+}
+
 // Why an attempt ended without success.
 pub type Setback = failed | refused | unknown | timed_out
 

@@ -32,6 +32,28 @@ pub data Blocker {
   in_doubt: List<Ticket>,
 }
 
+pub Status is Shown {
+  fn text(self) -> Text {
+    match self {
+      :running => "running"
+      :compensating => "compensating"
+      :completed => "completed"
+      :aborted => "aborted"
+      :stuck(stuck) => "{stuck}"
+    }
+  }
+}
+
+pub Stuck is Shown {
+  fn text(self) -> Text {
+    blockers = @blockers.map(blocker => "{blocker.name} ({blocker.setback})").join(", ")
+    var text = "stuck on {if @course is :halted { "contradictory outcomes" } else { blockers }}"
+    if not @to_do.is_empty() { text.add("; to do: {@to_do.join(", ")}") }
+    if not @to_undo.is_empty() { text.add("; to undo: {@to_undo.join(", ")}") }
+    text
+  }
+}
+
 pub fn Run.status(self) -> Status {
   claim if result is :completed {
     every current in @steps { has_worked(current.forward) and current.backward.sent == 0 }

@@ -45,6 +45,8 @@ test "a point of no return that timed out stays in doubt until that attempt is h
   expect driver.stuck() is some(Stuck { course: :undecided, to_do, to_undo, .. })
     and to_do == ["pay", "mail"]
     and to_undo == ["book", "pay"]
+  expect "{driver.run.status()}" == "stuck on pay (refused); to do: pay, mail; to undo: book, pay"
+  expect driver.run.cause is some(cause) and "{cause}" == "gave up on pay (refused)"
 
   (outcome, next) = each((Outcome<Int>.succeeded(1), "do mail"), (:failed, "undo book"))
   driver.run.report(driver.tickets("do pay")[0], outcome)
@@ -86,6 +88,7 @@ test "a run halts if a point of no return succeeds after compensation has begun"
   driver.succeed("do pay")
   driver.succeed("undo b")
   expect driver.advance(2) == ""
+  expect "{driver.run.status()}".starts_with("stuck on contradictory outcomes; ")
   expect driver.stuck()
     == Stuck { course: :halted, blockers: [], to_do: ["b", "mail"], to_undo: ["a", "pay"] }
 }
