@@ -11,3 +11,15 @@
 4. A run never hangs silently. It has finished, is stuck, or says when to wake it, and trouble in one branch doesn't hold up compensation in the branch beside it.
 5. Hearing an outcome again changes nothing, however much later it comes.
 6. A run that's saved and loaded decides just what it would have decided anyway.
+
+## Other rules
+- An aborted run waits for a step that's in flight to answer or time out before it compensates that step, and doesn't retry it.
+- A step whose attempts all failed or were refused isn't compensated. One that timed out is, even if its retry was refused.
+- A success counts from any attempt and at any time, and the first one's result is kept. It doesn't call off an abort that has begun, unless the step is a point of no return.
+- Only the attempt that's being waited for can end its step's retries. A refusal that comes after its timeout just rules out that attempt.
+- A success overrides an earlier failure of the same ticket, so it can reopen an aborted run. If that's a point of no return and compensation has begun, the run halts: it's stuck for good, and lists what remains in both directions.
+- While a run wants to turn back and a point of no return is in doubt, it retries only that step.
+- A run is only stuck once every branch has gone as far as it can.
+- A completed run can't be aborted, and an empty plan is completed from the start.
+- An attempt times out at its deadline exactly, and the pause before a retry counts from the `advance` that notices. A clock that goes back only delays them.
+- Saved runs have to stay readable. tests/saved_run.json is one from the first version.
