@@ -110,6 +110,21 @@ test "the cause of an abort is whatever came first" {
   expect driver.advance(10) == "undo a" and driver.run.cause == :gave_up("b", :refused)
 }
 
+test "an abort isn't forgotten by a retry, a reissue or a second abort" {
+  var driver = Driver(sequence([step("a"), step("b")]))
+  _ = driver.advance(0)
+  driver.succeed("do a")
+  expect driver.run.abort() == :accepted
+
+  match each(0..3) {
+    0 => driver.run.retry()
+    1 => driver.run.reissue()
+    else => expect driver.run.abort() == :accepted
+  }
+
+  expect driver.run.cause == :requested and driver.advance(1) == "undo a"
+}
+
 test "every stuck branch is reported, in the plan's order" {
   var driver = Driver(parallel([step("a"), step("b")]))
   _ = driver.advance(0)

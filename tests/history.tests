@@ -1,16 +1,25 @@
-// Judges a run by the rules in NOTES.md, knowing only its plan and the commands and outcomes that
-// have gone by. It shares no logic with the package.
-import saga { Command, Direction, Outcome, Status, Ticket }
+// Judges a run by the rules in NOTES.md, knowing only its plan, the calls that were made and the
+// commands that came back. It shares no logic with the package, and takes nothing from the run.
+import saga {
+  AbortAnswer, Cause, Command, Course, Direction, Outcome, Policy, Setback, Status, Ticket,
+}
 
 pub type Kind = undoable | without_undo | no_return
-pub data KnownStep { kind: Kind, follows: List<Int> }
+pub data KnownStep { kind: Kind, follows: List<Int>, policy: Policy, undo_policy: Policy }
 pub data Report { ticket: Ticket, outcome: Outcome<Int> }
+
+// How the wait for a command ended, if not with a success.
+pub type Ending = lost | reported(Setback) | noticed(Setback, Moment)
 
 // Each step is named by its index.
 pub data History {
   steps: List<KnownStep> = [],
   commands: List<Command<Text, Int>> = [],
   reports: List<Report> = [],
+  endings: Map<Ticket, Ending> = Map(),
+  // The attempts that no longer count against their policy, because of a `retry`.
+  forgiven: Set<Ticket> = Set(),
+  cause: Cause? = none,
 }
 
 fn History.sent(self, step: Int, direction: Direction) -> List<Ticket> {
@@ -64,10 +73,133 @@ fn History.may_be_past_return(self) -> Bool {
   not @where_true(step => @steps[step].kind is :no_return and @may_have_completed(step)).is_empty()
 }
 
+fn History.is_past_return(self) -> Bool {
+  not @where_true(step => @steps[step].kind is :no_return and @has_succeeded(step)).is_empty()
+}
+
+fn History.has_compensated(self) -> Bool {
+  @commands.any(command => command.ticket.direction is :backward)
+}
+
+fn History.course(self) -> Course {
+  if @is_past_return() {
+    return if @has_compensated() { :halted } else { :forward }
+  }
+
+  if @cause is none { return :forward }
+  if @may_be_past_return() { :undecided } else { :backward }
+}
+
+fn History.policy(self, step: Int, direction: Direction) -> Policy {
+  if direction is :forward { @steps[step].policy } else { @steps[step].undo_policy }
+}
+
+// Returns the last attempt at an action that has been sent and hasn't succeeded.
+fn History.latest(self, step: Int, direction: Direction) -> Ticket? {
+  if @result(step, direction) is none { @sent(step, direction).last() } else { none }
+}
+
+fn History.is_awaited(self, step: Int) -> Bool {
+  Direction.all.any(direction => @latest(step, direction) is some(last) and not @endings.has(last))
+}
+
+fn History.setback_count(self, step: Int, direction: Direction) -> Int {
+  @sent(step, direction).count(ticket => {
+    @endings.get(ticket) is some(:noticed(_, _)) and not @forgiven.has(ticket)
+  })
+}
+
+// Returns the setback that ended the attempts at an action, if they have ended.
+fn History.given_up(self, step: Int, direction: Direction) -> Setback? {
+  last = try @latest(step, direction)
+  :noticed(setback, _) = try @endings.get(last) else return none
+  is_used_up = @setback_count(step, direction) >= @policy(step, direction).attempts
+  if not @forgiven.has(last) and (setback is :refused or is_used_up) { setback } else { none }
+}
+
+// Returns the steps that the run should be working on, in the direction of its course.
+fn History.wanted(self) -> List<Int> {
+  course = @course()
+  @where_true(step => match course {
+    :forward => {
+      not @has_succeeded(step) and @steps[step].follows.all(other => @has_succeeded(other))
+    }
+    :undecided => @steps[step].kind is :no_return and @may_have_completed(step)
+    :backward => {
+      @remains(step)
+        and not @is_awaited(step)
+        and @followers(step).all(other => not @remains(other) and not @is_awaited(other))
+    }
+    :halted => false
+  })
+}
+
+pub fn History.add_report(edit self, report: Report) {
+  @reports.push(report)
+  setback: Setback = match report.outcome {
+    :succeeded(_) => return
+    :failed => :failed
+    :refused => :refused
+    :unknown => :unknown
+  }
+
+  if not @endings.has(report.ticket) { @endings[report.ticket] = :reported(setback) }
+}
+
+// Checks the answer to an abort, and notes it unless it was too late.
+pub fn History.add_abort(edit self, answer: AbortAnswer) {
+  is_completed = @cause is none and @where_true(step => not @has_succeeded(step)).is_empty()
+  expect (answer is :too_late) == (is_completed or @is_past_return())
+  if answer is :too_late { return }
+
+  expect (answer is :undecided) == @may_be_past_return()
+  if @cause is none { @cause = :requested }
+}
+
+pub fn History.add_reissue(edit self) {
+  for command in @commands {
+    if not @endings.has(command.ticket) { @endings[command.ticket] = :lost }
+  }
+}
+
+pub fn History.add_retry(edit self) {
+  direction = @direction()
+  for step in @wanted() {
+    if @given_up(step, direction) is not none { @forgiven.extend(@sent(step, direction)) }
+  }
+}
+
+fn History.direction(self) -> Direction {
+  if @course() is :backward { :backward } else { :forward }
+}
+
+// Checks the commands of one `advance`, and adds them.
+pub fn History.add_advance(edit self, now: Moment, commands: [Command<Text, Int>]) {
+  @notice_setbacks(now)
+  for command in commands { @add_command(command) }
+  @check_nothing_waits(now)
+}
+
+fn History.notice_setbacks(edit self, now: Moment) {
+  for command in @commands {
+    ending = copy @endings.get(command.ticket)
+    if ending is some(:reported(setback)) { @endings[command.ticket] = :noticed(setback, now) }
+    if ending is none and command.deadline <= now {
+      @endings[command.ticket] = :noticed(:timed_out, now)
+    }
+  }
+
+  for step in 0..@steps.size {
+    if @cause is none and @given_up(step, :forward) is some(setback) {
+      @cause = :gave_up("{step}", setback)
+    }
+  }
+}
+
 fn names(steps: [Int]) -> List<Text> { steps.map(step => "{step}") }
 
 // Checks a command against all that came before it, and adds it.
-pub fn History.add_command(edit self, command: Command<Text, Int>) {
+fn History.add_command(edit self, command: Command<Text, Int>) {
   ticket = command.ticket
   step = ticket.step
   expect command.name == "{step}" and ticket.attempt == @sent(step, ticket.direction).size + 1
@@ -79,11 +211,15 @@ pub fn History.add_command(edit self, command: Command<Text, Int>) {
       expect command.action == "do {step}"
       expect @steps[step].follows.all(other => @has_succeeded(other))
       expect @commands.all(other => other.ticket.direction is :forward)
+
+      // A run that wants to turn back only retries a point of no return that's in doubt.
+      is_deciding = @steps[step].kind is :no_return and @may_have_completed(step)
+      expect @cause is none or @is_past_return() or is_deciding
     }
     :backward => {
       expect command.action == "undo {step}" and @remains(step)
       expect not @followers(step).any(other => @remains(other))
-      expect not @may_be_past_return()
+      expect @cause is not none and not @may_be_past_return()
     }
   }
 
@@ -108,7 +244,8 @@ pub fn History.check_status(self, status: Status) {
 }
 
 // Checks that an advance has left no step waiting for one that it doesn't depend on.
-pub fn History.check_nothing_waits(self, is_turning_back: Bool, now: Moment) {
+fn History.check_nothing_waits(self, now: Moment) {
+  is_turning_back = @cause is not none
   for step, known in @steps {
     if not is_turning_back and known.follows.all(other => @has_succeeded(other)) {
       expect @sent(step, :forward).size > 0

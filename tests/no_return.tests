@@ -79,6 +79,34 @@ test "while an abort is undecided, no second point of no return is started" {
   expect driver.advance(2) == "do ship"
 }
 
+test "while an abort is undecided, only the point of no return is retried" {
+  var driver = Driver(parallel([step("a", twice), no_return("pay", twice)]))
+  expect driver.advance(0) == "do a, do pay" and driver.run.abort() == :undecided
+  expect driver.advance(10) == "" and driver.advance(11) == "do pay"
+
+  driver.succeed("do pay")
+  expect driver.advance(12) == "do a"
+}
+
+test "an undecided abort outlasts a restart" {
+  var driver = Driver(parallel([step("a"), no_return("pay")]))
+  expect driver.advance(0) == "do a, do pay" and driver.run.abort() == :undecided
+
+  driver.run.reissue()
+  driver.run.retry()
+  expect driver.advance(1) == "do pay" and driver.run.cause == :requested
+
+  for ticket in driver.tickets("do pay") { driver.run.report(ticket, :failed) }
+  expect driver.advance(2) == "undo a"
+}
+
+test "past a point of no return, an abort is too late even if the run already had a cause" {
+  var driver = paying()
+  expect driver.run.abort() == :undecided and driver.run.abort() == :undecided
+  driver.succeed("do pay")
+  expect driver.run.abort() == :too_late and driver.advance(1) == "do mail"
+}
+
 test "a run halts if a point of no return succeeds after compensation has begun" {
   var driver = Driver(sequence([step("a"), step("b"), no_return("pay"), step("mail")]))
   driver.complete(["a", "b"])

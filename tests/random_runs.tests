@@ -33,11 +33,12 @@ fn random_plan(
     name = "{known.size}"
     kinds: List<Kind> = [:no_return, :without_undo]
     kind = kinds.get(rng.below(9)) else :undoable
-    known.push(KnownStep { kind, follows })
+    (policy, undo_policy) = (random_policy(edit rng), random_policy(edit rng))
+    known.push(KnownStep { kind, follows, policy, undo_policy })
 
-    (action, policy) = (Text("do {name}"), random_policy(edit rng))
+    action = Text("do {name}")
     return match kind {
-      :undoable => saga.step(name, action, Text("undo {name}"), policy, random_policy(edit rng))
+      :undoable => saga.step(name, action, Text("undo {name}"), policy, undo_policy)
       :without_undo => saga.step_without_undo(name, action, policy)
       :no_return => saga.point_of_no_return(name, action, policy)
     }
@@ -72,13 +73,24 @@ fn World.advance(edit self) {
   expect commands.is_empty() or due == @now
   expect @run.wake_at(@now) != @now
 
-  for command in commands { @history.add_command(command) }
-  @history.check_nothing_waits(is_turning_back: @run.cause is not none, @now)
+  @history.add_advance(@now, commands)
 }
 
 fn World.report(edit self, report: Report) {
   @run.report(report.ticket, report.outcome)
-  @history.reports.push(report)
+  @history.add_report(report)
+}
+
+fn World.abort(edit self) { @history.add_abort(@run.abort()) }
+
+fn World.reissue(edit self) {
+  @run.reissue()
+  @history.add_reissue()
+}
+
+fn World.retry(edit self) {
+  @run.retry()
+  @history.add_retry()
 }
 
 // Answers a recent command, or now and then an old one.
@@ -96,9 +108,9 @@ fn World.answer_some_command(edit self) {
 
 fn World.take_random_turn(edit self) {
   match @rng.below(60) {
-    0 => _ = @run.abort()
-    1 => @run.reissue()
-    2 => @run.retry()
+    0 => @abort()
+    1 => @reissue()
+    2 => @retry()
     3 => @now -= 3s
     4..=9 => @now += 1s * @rng.below(7)
     10..=29 => @advance()
@@ -109,6 +121,13 @@ fn World.take_random_turn(edit self) {
 }
 
 fn World.check(self) {
+  expect @run.cause == @history.cause
+
+  // An abort is seldom really made, so this asks a copy what the answer would be.
+  var aborted = copy @run, history = copy @history
+  history.add_abort(aborted.abort())
+  expect aborted.cause == history.cause
+
   status = @run.status()
   @history.check_status(status)
   expect (@run.wake_at(@now) is not none) == (status is :running | :compensating)
@@ -146,7 +165,7 @@ test "every command and status keeps the rules, and every run settles" (seed: u6
 
   // Once its services are back, a stuck run can be finished.
   for _ in 0..=world.history.steps.size {
-    world.run.retry()
+    world.retry()
     world.settle(is_healthy: true)
   }
 
