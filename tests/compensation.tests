@@ -1,4 +1,4 @@
-import saga { Blocker, Outcome, Stuck, parallel, sequence }
+import saga { Blocker, Outcome, Policy, Stuck, parallel, sequence }
 import ./driver { Driver, at, once, step, twice }
 
 test "a refusal undoes the steps before it, latest first" {
@@ -64,6 +64,14 @@ test "a compensation is retried by its own policy, with a result that arrived la
   driver.answer("do a", :succeeded(7))
   expect driver.advance(20) == "" and driver.advance(21) == "undo a"
   expect driver.sent[2].step_result == 7
+}
+
+test "a compensation has its own policy's timeout, which is its step's unless it's given one" {
+  (undo_policy, timeout) = each<(Policy?, Duration)>((Policy { timeout: 60s }, 60s), (none, 10s))
+  var driver = Driver(saga.step("a", Text("do a"), Text("undo a"), once, undo_policy))
+  expect driver.advance(0) == "do a" and driver.sent[0].deadline == at(10)
+  expect driver.advance(10) == "undo a" and driver.sent[1].deadline == at(10) + timeout
+  expect driver.run.wake_at(at(10)) == at(10) + timeout
 }
 
 test "a success that arrives after its compensation doesn't reopen the run" {

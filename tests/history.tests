@@ -1,7 +1,7 @@
 // Judges a run by the rules in NOTES.md, knowing only its plan, the calls that were made and the
 // commands that came back. It shares no logic with the package, and takes nothing from the run.
 import saga {
-  AbortAnswer, Cause, Command, Course, Direction, Outcome, Policy, Setback, Status, Ticket,
+  AbortAnswer, Blocker, Cause, Command, Course, Direction, Outcome, Policy, Setback, Status, Ticket,
 }
 
 pub type Kind = undoable | without_undo | no_return
@@ -27,7 +27,7 @@ fn History.sent(self, step: Int, direction: Direction) -> List<Ticket> {
   tickets.filter(ticket => ticket.step == step and ticket.direction == direction)
 }
 
-fn History.result(self, step: Int, direction: Direction) -> Int? {
+pub fn History.result(self, step: Int, direction: Direction) -> Int? {
   for report in @reports {
     is_match = report.ticket.step == step and report.ticket.direction == direction
     if is_match and report.outcome is :succeeded(value) { return value }
@@ -134,6 +134,43 @@ fn History.wanted(self) -> List<Int> {
   })
 }
 
+// Returns when an action's next attempt is due, which is `now` at the earliest.
+fn History.due_at(self, step: Int, direction: Direction, now: Moment) -> Moment? {
+  last = @latest(step, direction) else return now
+  ending = try @endings.get(last)
+  :noticed(_, noticed) = ending else return now
+  if @forgiven.has(last) { return now }
+  if @given_up(step, direction) is not none { return none }
+
+  policy = @policy(step, direction)
+  var pause = policy.first_delay
+  for _ in 1..@setback_count(step, direction) { pause = pause * 2 }
+  max(noticed + min(pause, policy.max_delay), now)
+}
+
+// Returns the first time at which an attempt is due, one times out, or a setback has to be noticed.
+pub fn History.wake_at(self, now: Moment) -> Moment? {
+  var times = @wanted().filter_map(step => @due_at(step, @direction(), now))
+  for command in @commands {
+    if @latest(command.ticket.step, command.ticket.direction) != command.ticket { continue }
+    ending = @endings.get(command.ticket)
+    if ending is none { times.push(max(command.deadline, now)) }
+    if ending is some(:reported(_)) { times.push(now) }
+  }
+
+  times.min()
+}
+
+fn History.blockers(self) -> List<Blocker> {
+  direction = @direction()
+  @wanted().filter_map(step => Blocker {
+    name: "{step}",
+    ticket: try @latest(step, direction),
+    setback: try @given_up(step, direction),
+    in_doubt: @sent(step, direction).filter(ticket => not @is_ruled_out(ticket)),
+  })
+}
+
 pub fn History.add_report(edit self, report: Report) {
   @reports.push(report)
   setback: Setback = match report.outcome {
@@ -176,7 +213,16 @@ fn History.direction(self) -> Direction {
 // Checks the commands of one `advance`, and adds them.
 pub fn History.add_advance(edit self, now: Moment, commands: [Command<Text, Int>]) {
   @notice_setbacks(now)
-  for command in commands { @add_command(command) }
+  direction = @direction()
+  due = @wanted().filter(step => @due_at(step, direction, now) == now)
+  expect commands.map(command => Int(command.ticket.step)).sorted() == due
+
+  for command in commands {
+    expect command.ticket.direction == direction
+    expect command.deadline == now + @policy(command.ticket.step, direction).timeout
+    @add_command(command)
+  }
+
   @check_nothing_waits(now)
 }
 
@@ -230,11 +276,12 @@ pub fn History.check_status(self, status: Status) {
   remaining = @where_true(step => @remains(step))
   unfinished = @where_true(step => not @has_succeeded(step) or @sent(step, :backward).size > 0)
   match status {
-    :running => {}
-    :compensating => expect not @may_be_past_return()
-    :completed => expect unfinished.is_empty()
-    :aborted => expect remaining.is_empty()
+    :running => expect @course() is not :backward
+    :compensating => expect @cause is not none and not @may_be_past_return()
+    :completed => expect unfinished.is_empty() and @course() is :forward
+    :aborted => expect remaining.is_empty() and @course() is :backward
     :stuck(stuck) => {
+      expect stuck.course == @course() and stuck.blockers == @blockers()
       expect (stuck.course is :backward) == not @may_be_past_return()
       expect stuck.to_undo == if stuck.course is :forward { [] } else { names(remaining) }
       expect stuck.to_do == if stuck.course is :backward { [] } else { names(unfinished) }

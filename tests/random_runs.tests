@@ -19,6 +19,7 @@ fn random_policy(edit rng: Rng) -> Policy {
     timeout: 5s * (1 + rng.below(2)),
     attempts: 1 + rng.below(3),
     first_delay: 1s * rng.below(3),
+    max_delay: if rng.below(4) == 0 { 1s } else { 1h },
   }
 }
 
@@ -130,7 +131,12 @@ fn World.check(self) {
 
   status = @run.status()
   @history.check_status(status)
+  expect @run.wake_at(@now) == @history.wake_at(@now)
   expect (@run.wake_at(@now) is not none) == (status is :running | :compensating)
+
+  for step in 0..@history.steps.size {
+    expect @run.result_of("{step}") == @history.result(step, :forward)
+  }
 
   var repeated = copy @run
   for report in @history.reports {

@@ -24,6 +24,19 @@ test "retry gives a blocker all of its attempts again" {
   expect blocker_of(driver).in_doubt == driver.tickets("undo b")[1..]
 }
 
+test "a blocker gives its last attempt, and how that ended" {
+  var driver = stuck_undoing()
+  driver.run.retry()
+  expect driver.advance(0) == "undo b" and driver.advance(10) == ""
+  expect driver.advance(11) == "undo b"
+  driver.answer("undo b", :failed)
+  expect driver.advance(12) == ""
+
+  [_, timed_out, failed] = driver.tickets("undo b") else panic("there should be three attempts")
+  expect blocker_of(driver)
+    == Blocker { name: "b", ticket: failed, setback: :failed, in_doubt: [timed_out] }
+}
+
 test "a blocker's work can be done by hand" {
   var driver = stuck_undoing()
   driver.run.report(blocker_of(driver).ticket, :succeeded(0))
