@@ -22,4 +22,4 @@
 - A run is only stuck once every branch has gone as far as it can.
 - A completed run can't be aborted, and an empty plan is completed from the start.
 - An attempt times out at its deadline exactly, and the pause before a retry counts from the `advance` that notices. A clock that goes back only delays them.
-- Saved runs have to stay readable. tests/saved_run.json is one from the first version.
+- Saved runs and tickets have to stay readable, as JSON and as bytes. tests/saved_run.json and tests/saved_runs/ are from the first version, and are never rewritten.

@@ -1,0 +1,100 @@
+// Users keep runs and tickets in their databases, so later versions have to go on reading them.
+//
+// The files in saved_runs/ were written by the first version, from the runs below. Between them
+// they have every phase, setback, cause and kind of step that can be saved. Never rewrite one: if
+// there's something new to save, add another.
+import bytes
+import codec
+import json
+import saga { Direction, Outcome, Policy, Run, Setback, Ticket, parallel, sequence }
+import ./driver { Driver, no_return, step, twice }
+
+const saved_runs = embed "saved_runs/"
+
+// Each of these names a step, and says where `reach_every_phase` leaves it.
+const fates: List<Text> = [
+  "failed",
+  "refused",
+  "unknown",
+  "timed out",
+  "resting",
+  "awaiting",
+  "succeeded",
+  "just failed",
+  "just refused",
+  "just unknown",
+]
+
+const patient = Policy { timeout: 90s, attempts: 4, first_delay: 1.5s, max_delay: 5s }
+
+fn policy_for(fate: Str) -> Policy {
+  match fate {
+    "failed" | "unknown" | "timed out" => driver.once
+    "resting" => twice
+    else => patient
+  }
+}
+
+// `verb` is "do" or "undo", and that action has just been sent for each of the fates.
+fn reach_every_phase(edit driver: Driver, verb: Str) {
+  outcomes = [Outcome<Int>.failed, :refused, :unknown]
+  for outcome in outcomes { driver.answer("{verb} {outcome}", outcome) }
+  driver.answer("{verb} succeeded", :succeeded(7))
+  _ = driver.advance(10)
+  for outcome in outcomes { driver.answer("{verb} just {outcome}", outcome) }
+}
+
+fn unstarted() -> Run<Text, Int> {
+  quote = saga.step_without_undo("quote", Text("do quote"))
+  book = saga.step("book", Text("do book"), Text("undo book"), twice, undo_policy: patient)
+  Run.new(parallel([sequence([quote, book]), no_return("pay")]))
+}
+
+fn going_forward() -> Run<Text, Int> {
+  steps = parallel(fates.map(fate => step(fate, policy_for(fate))))
+  var driver = Driver(sequence([no_return("pay"), steps, step("ready")]))
+  driver.complete(["pay"])
+  reach_every_phase(edit driver, "do")
+  driver.run
+}
+
+fn going_backward() -> Run<Text, Int> {
+  steps = parallel(fates.map(fate => step(fate, policy_for(fate))))
+  var driver = Driver(sequence([step("ready"), steps]))
+  driver.complete(["ready"])
+  for fate in fates { driver.answer("do {fate}", :unknown) }
+  _ = driver.run.abort()
+  _ = driver.advance(0)
+  reach_every_phase(edit driver, "undo")
+  driver.run
+}
+
+fn saved(file: Str) -> List<u8> {
+  (_, contents) = saved_runs.first_where(((name, _)) => name == file) else panic("no such sample")
+  copy contents
+}
+
+test "a run that the first version saved reads as the same run" {
+  (name, run) =
+    each(("unstarted", unstarted()), ("forward", going_forward()), ("backward", going_backward()))
+
+  expect json.decode<Run<Text, Int>>(saved("{name}.json")) == run
+  expect bytes.try_decode<Run<Text, Int>>(saved("{name}.bin")) == run
+}
+
+test "a ticket that the first version saved reads as the same ticket" {
+  (direction, as_json, as_hex) = each(
+    (Direction.forward, `{"step":3,"direction":"forward","attempt":2}`, "8307188d644bddc0451c0203"),
+    (:backward, `{"step":3,"direction":"backward","attempt":2}`, "8307188d644bddc0994c0203"),
+  )
+
+  ticket = Ticket { step: 3, direction, attempt: 2 }
+  expect json.decode<Ticket>(as_json) == ticket
+  expect codec.from_hex(as_hex) is some(encoded) and bytes.try_decode<Ticket>(encoded) == ticket
+}
+
+// JSON and bytes both go by name, but a user's own column or idempotency key may hold either.
+test "directions and setbacks keep their names and positions" {
+  expect Direction.all.map(case => case.name).join(" ") == "forward backward"
+  expect Setback.all.map(case => case.name).join(" ") == "failed refused unknown timed_out"
+}
