@@ -1,5 +1,6 @@
 // Laws about whole runs. This file is only here for its proofs, so the package's users can't import
 // it.
+import json
 import ./saga { Outcome, Run, Ticket }
 
 // Everything that can happen to a run.
@@ -101,4 +102,10 @@ pub fn ignores_a_duplicate(
   before = copy run
   run.report(ticket, outcome) catch _ { return false }
   run == before
+}
+
+// A run reads back from JSON as it was. The same is only tested for bytes, since the prover doesn't
+// know that of a Policy's durations.
+pub proof fn reads_back_from_json(run: Run<Int, Int>) {
+  claim json.try_decode<Run<Int, Int>>(json.encode(run)) == run
 }

@@ -20,6 +20,21 @@ test "a run with the user's own types reads back" (now: Moment, policy: Policy, 
   expect json.decode<Ticket>(json.encode(commands[0].ticket)) == commands[0].ticket
 }
 
+test "a run reads back with the shortest and longest waits, at either end of time" {
+  longest = Duration.from_ms(Int.max_value())
+  wait = each(1us, 1001us, longest - 1us, longest)
+  now = Moment.epoch() + each(-longest, 1us, longest)
+  policy = Policy { timeout: wait, attempts: Int.max_value(), first_delay: wait, max_delay: wait }
+  var run =
+    Run<Int, Int>.new(parallel([saga.step("a", 1, 2, policy), saga.step("b", 3, 4, policy)]))
+  commands = run.advance(now)
+  run.report(commands[0].ticket, :failed)
+  _ = run.advance(now)
+
+  expect json.decode<Run<Int, Int>>(json.encode(run)) == run
+  expect bytes.try_decode<Run<Int, Int>>(bytes.encode(run)) == run
+}
+
 // Users keep these in their databases, so later versions have to go on reading this one.
 const saved_run: [u8] = embed "saved_run.json"
 
