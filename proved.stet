@@ -30,6 +30,14 @@ spec fn reports_compensation(events: [Event], step: Int) -> Bool {
   }
 }
 
+spec fn reports_passing(events: [Event], run: Run<Int, Int>) -> Bool {
+  any event in events {
+    event is :report(ticket, :succeeded(_))
+      and ticket.direction is :forward
+      and run.is_point_of_no_return(ticket.step)
+  }
+}
+
 // Once a step's command has gone out, the run never says that it's aborted unless it has been told
 // that the command had no effect or that the step was compensated, or the step has nothing to undo.
 pub fn leaves_nothing_behind(
@@ -81,6 +89,43 @@ pub fn never_turns_back(
 
   goes_forward = run.advance(later).all(command => command.ticket.direction is :forward)
   proof_only(goes_forward or not is_final or reports_failure(events, sent))
+}
+
+// After an abort that was accepted, no step's action is ever sent again. After one that was
+// undecided, only a point of no return that was then in doubt is. The one thing that can change
+// that is being told that a point of no return succeeded.
+pub fn never_forgets_an_abort(
+  edit run: Run<Int, Int>,
+  events: [Event],
+  later: Moment,
+) -> ProofOnly<Bool> {
+  claim result
+
+  answer = run.abort()
+  if answer is :too_late { return proof_only(true) }
+
+  spec aborted = run
+  for at, event in events {
+    invariant run.cause is not none
+    invariant every step: Int {
+      run.is_point_of_no_return(step) == aborted.is_point_of_no_return(step)
+    }
+
+    invariant reports_passing(events[..at], aborted)
+      or (not run.has_passed_any() and every step: Int {
+        if run.may_have_passed(step) { aborted.may_have_passed(step) }
+      })
+
+    apply(edit run, event)
+  }
+
+  commands = run.advance(later)
+  proof_only(
+    reports_passing(events, aborted) or every command in commands {
+      command.ticket.direction is :backward
+        or (answer is :undecided and aborted.may_have_passed(command.ticket.step))
+    }
+  )
 }
 
 // Reporting an outcome again changes nothing, whatever has happened in between.

@@ -80,6 +80,9 @@ pub type Run<Action: Owned + Copy, Result: Owned + Copy> {
     if current.backward.sent > 0 { @cause is not none and current.planned.undo is :by(_, _) }
   }
   claim every pub method except [report] { forgets_nothing(old @steps, @steps) }
+  // A run that wants to turn back goes on wanting to, for the same reason.
+  claim every pub method { old @cause is none or @cause == old @cause }
+  claim every pub method except [abort, advance] { @cause == old @cause }
 
 pub Run<Action: Owned + Copy + Json, Result: Owned + Copy + Json> is Json
 pub Run<Action: Owned + Copy + Bytes<For>, Result: Owned + Copy + Bytes<For>> is Bytes
@@ -137,6 +140,15 @@ fn Run.has_sent(self, ticket: Ticket) -> Bool {
 
 // Asks for the run to be undone, starting at the next `advance`.
 pub fn Run.abort(edit self) -> AbortAnswer {
+  spec is_finished = old @cause is none
+    and every current in old @steps { has_worked(current.forward) }
+
+  claim (result is :too_late) == (is_finished or has_passed_return(@steps))
+  claim (result is :accepted) == (not is_finished and can_turn_back(@steps))
+  claim @cause
+    == if result is :too_late or old @cause is not none { old @cause } else { :requested }
+  claim identical(@steps, old @steps)
+
   if @is_completed() or @is_past_return() { return :too_late }
   if @cause is none { @cause = :requested }
   if @may_be_past_return() { :undecided } else { :accepted }
@@ -174,6 +186,22 @@ pub fn Run.advance(edit self, now: Moment) -> List<Command<Action, Result>> {
     if command.ticket.direction is :backward { may_undo(old @steps, command.ticket.step) }
   }
 
+  // A run that wants to turn back only retries a point of no return that's in doubt, unless it has
+  // passed one. A run that doesn't want to compensates nothing.
+  claim every command in result {
+    match command.ticket.direction {
+      :forward => may_go_forward(old @steps, @cause, command.ticket.step)
+      :backward => @cause is not none
+    }
+  }
+
+  // A step that's given up on makes the run want to turn back, and nothing else here does.
+  claim every current in @steps {
+    if current.forward.phase is :given_up(_) { @cause is not none }
+  }
+
+  claim if old @cause is none and @cause is some(cause) { is_explained(@steps, cause) }
+
   // A step doesn't wait for any branch beside it, either to start or to be compensated.
   claim every index in 0..@steps.size {
     if @cause is none
@@ -195,6 +223,14 @@ pub fn Run.advance(edit self, now: Moment) -> List<Command<Action, Result>> {
   // Each command is the plan's action for its step, and is in doubt from now on.
   claim every command in result { is_on_record(@steps, command) }
 
+  // No attempt is noted unless its command is returned.
+  claim every index, before in old @steps {
+    every direction: Direction {
+      attempts_of(@steps[index], direction).only_waited(attempts_of(before, direction))
+        or has_command(result, index, direction)
+    }
+  }
+
   @observe(now)
 
   course = @course()
@@ -205,7 +241,11 @@ pub fn Run.advance(edit self, now: Moment) -> List<Command<Action, Result>> {
 fn Run.observe(edit self, now: Moment) {
   claim @steps.size == old @steps.size
   claim every i, before in old @steps { only_waited(before, @steps[i]) }
-  claim if old @cause is not none { @cause is not none }
+  claim if old @cause is not none { @cause == old @cause }
+  claim if old @cause is none and @cause is some(cause) { is_explained(@steps, cause) }
+  claim every current in @steps {
+    if current.forward.phase is :given_up(_) { @cause is not none }
+  }
 
   for edit current in @steps {
     current.observe(now)
@@ -238,6 +278,15 @@ fn send_due<Action: Owned + Copy, Result: Owned + Copy>(
   claim every i, current in steps {
     current.backward.sent == (old steps)[i].backward.sent
       or (direction is :backward and current.planned.undo is :by(_, _))
+  }
+
+  claim every index, before in old steps {
+    every way: Direction {
+      identical(attempts_of(steps[index], way), attempts_of(before, way))
+        or (attempts_of(before, way).phase is :ready | :resting(_)
+          and attempts_of(steps[index], way).phase is :awaiting(_)
+          and has_command(result, index, way))
+    }
   }
 
   var commands = List<Command<Action, Result>>()

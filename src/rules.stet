@@ -74,6 +74,48 @@ spec fn can_turn_back<Action: Owned, Result: Owned>(steps: [Step<Action, Result>
   }
 }
 
+spec fn has_passed_return<Action: Owned, Result: Owned>(steps: [Step<Action, Result>]) -> Bool {
+  any other in steps {
+    other.planned.undo is :impossible and has_worked(other.forward)
+  }
+}
+
+// The step is a point of no return that may have been passed.
+spec fn may_be_final<Action: Owned, Result: Owned>(subject: Step<Action, Result>) -> Bool {
+  subject.planned.undo is :impossible and may_have_worked(subject.forward)
+}
+
+// No abort stands in the way of this step's action.
+spec fn may_go_forward<Action: Owned, Result: Owned>(
+  steps: [Step<Action, Result>],
+  cause: Cause?,
+  index: Int,
+) -> Bool {
+  cause is none
+    or has_passed_return(steps)
+    or (steps.get(index) is some(subject) and may_be_final(subject))
+}
+
+// The cause names a step that has been given up on, and says why.
+spec fn is_explained<Action: Owned, Result: Owned>(
+  steps: [Step<Action, Result>],
+  cause: Cause,
+) -> Bool {
+  cause is :gave_up(name, setback) and any other in steps {
+    other.planned.name == name and other.forward.phase is :given_up(last) and last == setback
+  }
+}
+
+spec fn has_command<Action: Owned, Result: Owned>(
+  commands: [Command<Action, Result>],
+  index: Int,
+  direction: Direction,
+) -> Bool {
+  any command in commands {
+    command.ticket.step == index and command.ticket.direction == direction
+  }
+}
+
 spec fn attempts_of<Action: Owned, Result: Owned>(
   subject: Step<Action, Result>,
   direction: Direction,
@@ -143,3 +185,9 @@ pub spec fn Run.has_nothing_to_undo(self, index: Int) -> Bool {
 pub spec fn Run.is_point_of_no_return(self, index: Int) -> Bool {
   @steps.get(index) is some(subject) and subject.planned.undo is :impossible
 }
+
+pub spec fn Run.may_have_passed(self, index: Int) -> Bool {
+  @steps.get(index) is some(subject) and may_be_final(subject)
+}
+
+pub spec fn Run.has_passed_any(self) -> Bool { has_passed_return(@steps) }
