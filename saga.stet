@@ -223,11 +223,21 @@ pub fn Run.advance(edit self, now: Moment) -> List<Command<Action, Result>> {
   // Each command is the plan's action for its step, and is in doubt from now on.
   claim every command in result { is_on_record(@steps, command) }
 
-  // No attempt is noted unless its command is returned.
+  // It's waited for as long as its own policy says, and has a ticket that's never been used.
+  claim every command in result { is_just_sent(@steps, command, now) }
+  claim every command in result { not (old self).is_sent(command.ticket) }
+
+  // No attempt is noted unless its command is returned. An action is only timed out, retried or
+  // given up on when its own policy says so.
   claim every index, before in old @steps {
     every direction: Direction {
-      attempts_of(@steps[index], direction).only_waited(attempts_of(before, direction))
-        or has_command(result, index, direction)
+      (was, policy) = (attempts_of(before, direction), policy_of(before, direction))
+      after = attempts_of(@steps[index], direction)
+      if has_command(result, index, direction) {
+        was.allows_attempt(policy, now)
+      } else {
+        after.only_waited(was) and after.kept_time(was, policy, now)
+      }
     }
   }
 
@@ -241,6 +251,7 @@ pub fn Run.advance(edit self, now: Moment) -> List<Command<Action, Result>> {
 fn Run.observe(edit self, now: Moment) {
   claim @steps.size == old @steps.size
   claim every i, before in old @steps { only_waited(before, @steps[i]) }
+  claim every i, before in old @steps { kept_time(before, @steps[i], now) }
   claim if old @cause is not none { @cause == old @cause }
   claim if old @cause is none and @cause is some(cause) { is_explained(@steps, cause) }
   claim every current in @steps {
@@ -267,6 +278,8 @@ fn send_due<Action: Owned + Copy, Result: Owned + Copy>(
     command.ticket.direction == direction
       and ready.has(command.ticket.step)
       and is_on_record(steps, command)
+      and is_just_sent(steps, command, now)
+      and command.ticket.attempt > attempts_of((old steps)[command.ticket.step], direction).sent
   }
 
   claim every index in ready {
@@ -282,10 +295,12 @@ fn send_due<Action: Owned + Copy, Result: Owned + Copy>(
 
   claim every index, before in old steps {
     every way: Direction {
-      identical(attempts_of(steps[index], way), attempts_of(before, way))
-        or (attempts_of(before, way).phase is :ready | :resting(_)
-          and attempts_of(steps[index], way).phase is :awaiting(_)
-          and has_command(result, index, way))
+      (was, after) = (attempts_of(before, way), attempts_of(steps[index], way))
+      if has_command(result, index, way) {
+        has_rested(was, now) and after.phase is :awaiting(_)
+      } else {
+        identical(after, was)
+      }
     }
   }
 

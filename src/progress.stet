@@ -156,6 +156,41 @@ pub spec fn Progress.only_waited(self, before: Progress<Result>) -> Bool {
     and (@phase is :ready or before.phase is not :ready)
 }
 
+// Returns the setback that has yet to be acted on, which may be that the deadline has come.
+spec fn Progress.new_setback(self, now: Moment) -> Setback? {
+  match @phase {
+    :awaiting(deadline) if deadline <= now => :timed_out
+    :ended(setback) => setback
+    else => none
+  }
+}
+
+spec fn Progress.should_give_up(self, setback: Setback, policy: Policy) -> Bool {
+  setback is :refused or @setbacks + 1 >= policy.attempts
+}
+
+// Whether this is what the policy makes of `before` at this time. It doesn't say how long a pause
+// is.
+pub spec fn Progress.kept_time(
+  self,
+  before: Progress<Result>,
+  policy: Policy,
+  now: Moment,
+) -> Bool {
+  setback = before.new_setback(now) else return identical(self, before)
+  @setbacks == before.setbacks + 1 and match @phase {
+    :given_up(reason) => before.should_give_up(setback, policy) and reason == setback
+    :resting(_) => not before.should_give_up(setback, policy)
+    else => false
+  }
+}
+
+// Whether the policy could allow another attempt at this time.
+pub spec fn Progress.allows_attempt(self, policy: Policy, now: Moment) -> Bool {
+  if @new_setback(now) is some(setback) { return not @should_give_up(setback, policy) }
+  @phase is :ready or (@phase is :resting(until) and until <= now)
+}
+
 // Whether there's nothing more to learn from this outcome of this attempt.
 pub spec fn Progress.has_heard(self, attempt: Int, outcome: Outcome<Result>) -> Bool {
   if @phase is :succeeded(_) { return true }

@@ -137,6 +137,39 @@ spec fn is_on_record<Action: Owned, Result: Owned>(
   is_planned and attempts_of(sender, ticket.direction).in_doubt.has(ticket.attempt)
 }
 
+spec fn policy_of<Action: Owned, Result: Owned>(
+  subject: Step<Action, Result>,
+  direction: Direction,
+) -> Policy {
+  if direction is :backward and subject.planned.undo is :by(_, policy) { return policy }
+  subject.planned.policy
+}
+
+spec fn has_rested<Result: Owned>(attempts: Progress<Result>, now: Moment) -> Bool {
+  attempts.phase is :ready or (attempts.phase is :resting(until) and until <= now)
+}
+
+// The command is the attempt that the run is waiting for, and has its step's name and result.
+spec fn is_just_sent<Action: Owned, Result: Owned>(
+  steps: [Step<Action, Result>],
+  command: Command<Action, Result>,
+  now: Moment,
+) -> Bool {
+  sender = steps.get(command.ticket.step) else return false
+  attempts = attempts_of(sender, command.ticket.direction)
+  has_result = match sender.forward.phase {
+    :succeeded(value) => command.step_result is some(given) and identical(given, value)
+    else => command.step_result is none
+  }
+
+  has_result
+    and command.name == sender.planned.name
+    and command.ticket.attempt == attempts.sent
+    and command.deadline == now + policy_of(sender, command.ticket.direction).timeout
+    and attempts.phase is :awaiting(deadline)
+    and deadline == command.deadline
+}
+
 // The plan is the same, and so is all that's known of the attempts that had been made.
 spec fn forgets_nothing<Action: Owned, Result: Owned>(
   before: [Step<Action, Result>],
@@ -157,6 +190,15 @@ spec fn only_waited<Action: Owned, Result: Owned>(
   identical(after.planned, before.planned)
     and after.forward.only_waited(before.forward)
     and after.backward.only_waited(before.backward)
+}
+
+spec fn kept_time<Action: Owned, Result: Owned>(
+  before: Step<Action, Result>,
+  after: Step<Action, Result>,
+  now: Moment,
+) -> Bool {
+  after.forward.kept_time(before.forward, policy_of(before, :forward), now)
+    and after.backward.kept_time(before.backward, policy_of(before, :backward), now)
 }
 
 pub spec fn Run.is_sent(self, ticket: Ticket) -> Bool {
