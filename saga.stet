@@ -79,6 +79,9 @@ pub type Run<Action: Owned + Copy, Result: Owned + Copy> {
   claim every current in @steps {
     if current.backward.sent > 0 { @cause is not none and current.planned.undo is :by(_, _) }
   }
+  claim every current in @steps {
+    if current.forward.phase is :given_up(_) { @cause is not none }
+  }
   claim every pub method except [report] { forgets_nothing(old @steps, @steps) }
   // A run that wants to turn back goes on wanting to, for the same reason.
   claim every pub method { old @cause is none or @cause == old @cause }
@@ -195,11 +198,7 @@ pub fn Run.advance(edit self, now: Moment) -> List<Command<Action, Result>> {
     }
   }
 
-  // A step that's given up on makes the run want to turn back, and nothing else here does.
-  claim every current in @steps {
-    if current.forward.phase is :given_up(_) { @cause is not none }
-  }
-
+  // Only giving up on a step makes the run want to turn back here.
   claim if old @cause is none and @cause is some(cause) { is_explained(@steps, cause) }
 
   // A step doesn't wait for any branch beside it, either to start or to be compensated.
@@ -254,9 +253,6 @@ fn Run.observe(edit self, now: Moment) {
   claim every i, before in old @steps { kept_time(before, @steps[i], now) }
   claim if old @cause is not none { @cause == old @cause }
   claim if old @cause is none and @cause is some(cause) { is_explained(@steps, cause) }
-  claim every current in @steps {
-    if current.forward.phase is :given_up(_) { @cause is not none }
-  }
 
   for edit current in @steps {
     current.observe(now)

@@ -96,6 +96,19 @@ spec fn may_go_forward<Action: Owned, Result: Owned>(
     or (steps.get(index) is some(subject) and may_be_final(subject))
 }
 
+// It's the turn of this step's action or compensation, and the run is heading that way.
+spec fn is_wanted<Action: Owned, Result: Owned>(
+  steps: [Step<Action, Result>],
+  cause: Cause?,
+  index: Int,
+  direction: Direction,
+) -> Bool {
+  match direction {
+    :forward => may_do(steps, index) and may_go_forward(steps, cause, index)
+    :backward => cause is not none and can_turn_back(steps) and is_next_to_undo(steps, index)
+  }
+}
+
 // The cause names a step that has been given up on, and says why.
 spec fn is_explained<Action: Owned, Result: Owned>(
   steps: [Step<Action, Result>],
@@ -233,3 +246,34 @@ pub spec fn Run.may_have_passed(self, index: Int) -> Bool {
 }
 
 pub spec fn Run.has_passed_any(self) -> Bool { has_passed_return(@steps) }
+
+// An attempt is in flight or has just ended, or the action is wanted and has attempts left.
+spec fn Run.is_under_way(self, index: Int, direction: Direction) -> Bool {
+  subject = @steps.get(index) else return false
+  match attempts_of(subject, direction).phase {
+    :awaiting(_) | :ended(_) => true
+    :ready | :resting(_) => is_wanted(@steps, @cause, index, direction)
+    :given_up(_) | :succeeded(_) => false
+  }
+}
+
+pub spec fn Run.can_go_on(self) -> Bool {
+  any index in 0..@steps.size {
+    @is_under_way(index, :forward) or @is_under_way(index, :backward)
+  }
+}
+
+// Returns when an action that's under way next needs attention, which is never before `now`.
+spec fn Run.due_at(self, index: Int, direction: Direction, now: Moment) -> Moment? {
+  if not @is_under_way(index, direction) { return none }
+  match attempts_of(@steps[index], direction).phase {
+    :awaiting(time) | :resting(time) if time > now => time
+    else => now
+  }
+}
+
+// None means never.
+spec fn is_no_later(time: Moment?, limit: Moment?) -> Bool {
+  latest = limit else return true
+  time is some(moment) and moment <= latest
+}

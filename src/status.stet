@@ -55,6 +55,19 @@ pub Stuck is Shown {
 }
 
 pub fn Run.status(self) -> Status {
+  spec is_turning_back = @cause is not none and can_turn_back(@steps)
+  spec is_all_done = every current in @steps {
+    has_worked(current.forward) and current.backward.sent == 0
+  }
+
+  spec is_all_undone = every current in @steps { not remains(current) }
+
+  // A run that can't go on has finished one way or the other, or else says that it's stuck.
+  claim (result is :running) == (@can_go_on() and not is_turning_back)
+  claim (result is :compensating) == (@can_go_on() and is_turning_back)
+  claim (result is :completed) == (not @can_go_on() and not is_turning_back and is_all_done)
+  claim (result is :aborted) == (not @can_go_on() and is_turning_back and is_all_undone)
+
   claim if result is :completed {
     every current in @steps { has_worked(current.forward) and current.backward.sent == 0 }
   }
@@ -113,14 +126,46 @@ fn names_where<Action: Owned, Result: Owned>(
 // Returns when to call `advance` if no outcome arrives first, which is `now` if it's already due.
 // It's none once the run has finished or is stuck.
 pub fn Run.wake_at(self, now: Moment) -> Moment? {
+  claim (result is not none) == @can_go_on()
+
+  // It's the first time at which something is due.
+  claim if result is some(wake) {
+    any index in 0..@steps.size {
+      @due_at(index, :forward, now) == wake or @due_at(index, :backward, now) == wake
+    }
+  }
+
+  claim every index in 0..@steps.size {
+    every direction: Direction { is_no_later(result, @due_at(index, direction, now)) }
+  }
+
   var earliest: Moment? = none
-  for current in @steps {
+  for at, current in @steps {
+    invariant every i in 0..at {
+      every direction: Direction {
+        if attempts_of(@steps[i], direction).phase is :awaiting(_) | :ended(_) {
+          is_no_later(earliest, @due_at(i, direction, now))
+        }
+      }
+    }
+
     earliest = earlier(earliest, current.forward.wake_at(is_wanted: false, now))
     earliest = earlier(earliest, current.backward.wake_at(is_wanted: false, now))
   }
 
   course = @course()
-  for index in ready_steps(@steps, course) {
+  ready = ready_steps(@steps, course)
+  prove every i in 0..@steps.size {
+    every direction: Direction {
+      is_wanted(@steps, @cause, i, direction) == (direction == course.direction and ready.has(i))
+    }
+  }
+
+  spec in_flight = earliest
+  for at, index in ready {
+    invariant is_no_later(earliest, in_flight)
+    invariant every i in ready[..at] { is_no_later(earliest, @due_at(i, course.direction, now)) }
+
     wanted = @steps[index].progress(course.direction)
     earliest = earlier(earliest, wanted.wake_at(is_wanted: true, now))
   }

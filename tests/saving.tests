@@ -1,7 +1,7 @@
 import bytes { Bytes }
 import json { Json }
 import saga { Policy, Run, Ticket, parallel }
-import ./driver { Driver, at }
+import ./driver { Driver, at, step }
 
 // A user's own types need no lines of their own.
 type Action = start(size: Int) | stop
@@ -46,6 +46,16 @@ test "a saved run carries on from where it was" {
   expect driver.advance(9) == "" and driver.advance(10) == "undo b"
   driver.succeed("undo b")
   expect driver.advance(11) == "undo a" and driver.sent[1].step_result == 7
+}
+
+test "a saved run that has given up on a step, but lost its cause, is rejected" {
+  var driver = Driver(step("a"))
+  _ = driver.advance(0)
+  driver.answer("do a", :refused)
+  _ = driver.advance(1)
+
+  damaged = json.encode(driver.run).replace(`,"cause":{"gave_up":["a","refused"]}`, "")
+  expect json.decode<Run<Text, Int>>(damaged) fails json.Error { .. }
 }
 
 test "a saved run that has lost track of an attempt is rejected" {
