@@ -143,11 +143,11 @@ fn Run.has_sent(self, ticket: Ticket) -> Bool {
 
 // Asks for the run to be undone, starting at the next `advance`.
 pub fn Run.abort(edit self) -> AbortAnswer {
-  spec is_finished = old @cause is none
+  spec has_completed = old @cause is none
     and every current in old @steps { has_worked(current.forward) }
 
-  claim (result is :too_late) == (is_finished or has_passed_return(@steps))
-  claim (result is :accepted) == (not is_finished and can_turn_back(@steps))
+  claim (result is :too_late) == (has_completed or has_passed_return(@steps))
+  claim (result is :accepted) == (not has_completed and can_turn_back(@steps))
   claim @cause
     == if result is :too_late or old @cause is not none { old @cause } else { :requested }
   claim identical(@steps, old @steps)

@@ -17,6 +17,11 @@ spec fn remains<Action: Owned, Result: Owned>(subject: Step<Action, Result>) -> 
     and not has_worked(subject.backward)
 }
 
+// The step has succeeded, and hasn't been sent a compensation.
+spec fn is_finished<Action: Owned, Result: Owned>(subject: Step<Action, Result>) -> Bool {
+  has_worked(subject.forward) and subject.backward.sent == 0
+}
+
 spec fn is_awaited<Action: Owned, Result: Owned>(subject: Step<Action, Result>) -> Bool {
   subject.forward.phase is :awaiting(_) or subject.backward.phase is :awaiting(_)
 }
@@ -276,4 +281,16 @@ spec fn Run.due_at(self, index: Int, direction: Direction, now: Moment) -> Momen
 spec fn is_no_later(time: Moment?, limit: Moment?) -> Bool {
   latest = limit else return true
   time is some(moment) and moment <= latest
+}
+
+// The blocker describes an action that's wanted, but has been given up on.
+spec fn Run.is_blocked_by(self, blocker: Blocker) -> Bool {
+  ticket = blocker.ticket
+  subject = @steps.get(ticket.step) else return false
+  attempts = attempts_of(subject, ticket.direction)
+  is_wanted(@steps, @cause, ticket.step, ticket.direction)
+    and blocker.name == subject.planned.name
+    and ticket.attempt == attempts.sent
+    and attempts.phase is :given_up(setback)
+    and setback == blocker.setback
 }

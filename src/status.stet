@@ -56,10 +56,7 @@ pub Stuck is Shown {
 
 pub fn Run.status(self) -> Status {
   spec is_turning_back = @cause is not none and can_turn_back(@steps)
-  spec is_all_done = every current in @steps {
-    has_worked(current.forward) and current.backward.sent == 0
-  }
-
+  spec is_all_done = every current in @steps { is_finished(current) }
   spec is_all_undone = every current in @steps { not remains(current) }
 
   // A run that can't go on has finished one way or the other, or else says that it's stuck.
@@ -67,14 +64,6 @@ pub fn Run.status(self) -> Status {
   claim (result is :compensating) == (@can_go_on() and is_turning_back)
   claim (result is :completed) == (not @can_go_on() and not is_turning_back and is_all_done)
   claim (result is :aborted) == (not @can_go_on() and is_turning_back and is_all_undone)
-
-  claim if result is :completed {
-    every current in @steps { has_worked(current.forward) and current.backward.sent == 0 }
-  }
-
-  claim if result is :aborted {
-    every current in @steps { not remains(current) }
-  }
 
   // A stuck run names every step that remains, unless it has to go forward.
   claim if result is :stuck(stuck) {
@@ -85,6 +74,30 @@ pub fn Run.status(self) -> Status {
         if remains(current) { stuck.to_undo.has(current.planned.name) }
       }
     }
+  }
+
+  // It names every step that's still to be done, unless it's going backward, and no others.
+  claim if result is :stuck(stuck) {
+    (stuck.course is :backward) == is_turning_back
+      and (is_turning_back or every current in @steps {
+        if not is_finished(current) { stuck.to_do.has(current.planned.name) }
+      })
+      and (every name in stuck.to_do {
+        any current in @steps { current.planned.name == name and not is_finished(current) }
+      })
+      and (every name in stuck.to_undo {
+        any current in @steps { current.planned.name == name and remains(current) }
+      })
+  }
+
+  // Its blockers are the actions whose turn it is, each with its last attempt.
+  claim if result is :stuck(stuck) {
+    (every blocker in stuck.blockers { @is_blocked_by(blocker) })
+      and every index in 0..@steps.size {
+        if is_wanted(@steps, @cause, index, stuck.course.direction) {
+          any blocker in stuck.blockers { blocker.ticket.step == index }
+        }
+      }
   }
 
   course = @course()
@@ -105,6 +118,16 @@ fn Run.is_completed(self) -> Bool {
 }
 
 fn Run.blockers(self) -> List<Blocker> {
+  claim every blocker in result { @is_blocked_by(blocker) }
+  claim every index in 0..@steps.size {
+    every direction: Direction {
+      if is_wanted(@steps, @cause, index, direction)
+          and attempts_of(@steps[index], direction).phase is :given_up(_) {
+        any blocker in result { blocker.ticket.step == index }
+      }
+    }
+  }
+
   course = @course()
   direction = course.direction
   ready_steps(@steps, course).sorted().filter_map(index => {
