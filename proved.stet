@@ -128,6 +128,32 @@ pub fn never_forgets_an_abort(
   )
 }
 
+// A run that's woken whenever it asks stops asking in the end, even if no command is ever answered.
+// It has then finished, or says that it's stuck.
+pub fn never_hangs(edit run: Run<Int, Int>, start: Moment) -> Bool {
+  claim terminates
+  claim result
+
+  var now = start
+  while run.wake_at(now) is some(wake) {
+    decreases run.wakes_left()
+
+    now = wake
+    _ = run.advance(now)
+  }
+
+  run.status() is :completed | :aborted | :stuck(_)
+}
+
+// A run that has finished or is stuck really has nothing to send, however long it's left.
+pub fn stays_at_rest(edit run: Run<Int, Int>, later: Moment) -> Bool {
+  claim result
+
+  if run.status() is :running | :compensating { return true }
+  before = copy run
+  run.advance(later).is_empty() and run == before
+}
+
 // Reporting an outcome again changes nothing, whatever has happened in between.
 pub fn ignores_a_duplicate(
   edit run: Run<Int, Int>,

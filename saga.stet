@@ -86,6 +86,8 @@ pub type Run<Action: Owned + Copy, Result: Owned + Copy> {
   // A run that wants to turn back goes on wanting to, for the same reason.
   claim every pub method { old @cause is none or @cause == old @cause }
   claim every pub method except [abort, advance] { @cause == old @cause }
+  // No outcome or abort can put off a run's end.
+  claim every pub method except [retry, reissue] { @wakes_left() <= (old self).wakes_left() }
 
 pub Run<Action: Owned + Copy + Json, Result: Owned + Copy + Json> is Json
 pub Run<Action: Owned + Copy + Bytes<For>, Result: Owned + Copy + Bytes<For>> is Bytes
@@ -219,6 +221,12 @@ pub fn Run.advance(edit self, now: Moment) -> List<Command<Action, Result>> {
     }
   }
 
+  claim @has_sent_all_due(now)
+
+  // Waking a run when something is due brings it nearer to its end, and otherwise does nothing.
+  claim if (old self).is_due(now) { @wakes_left() < (old self).wakes_left() }
+  claim if not (old self).is_due(now) { result.is_empty() and identical(self, old self) }
+
   // Each command is the plan's action for its step, and is in doubt from now on.
   claim every command in result { is_on_record(@steps, command) }
 
@@ -240,11 +248,68 @@ pub fn Run.advance(edit self, now: Moment) -> List<Command<Action, Result>> {
     }
   }
 
+  prove @is_due(now) == (@has_new_setback(now) or not @has_sent_all_due(now))
+
   @observe(now)
+  prove every i in 0..@steps.size {
+    if is_next_to_do(old @steps, i) { is_next_to_do(@steps, i) }
+  }
+
+  prove every i in 0..@steps.size {
+    if is_next_to_undo(old @steps, i) { is_next_to_undo(@steps, i) }
+  }
+
+  spec observed = @steps
+  commands = @send_wanted(now)
+  prove every i, was in observed {
+    if was.forward.phase is :given_up(_) { identical(@steps[i].forward, was.forward) }
+  }
+
+  commands
+}
+
+fn Run.send_wanted(edit self, now: Moment) -> List<Command<Action, Result>> {
+  claim @cause == old @cause and forgets_nothing(old @steps, @steps)
+  claim every command in result {
+    is_wanted(old @steps, @cause, command.ticket.step, command.ticket.direction)
+      and is_on_record(@steps, command)
+      and is_just_sent(@steps, command, now)
+      and not (old self).is_sent(command.ticket)
+  }
+
+  claim every index, before in old @steps {
+    every direction: Direction {
+      (was, after) = (attempts_of(before, direction), attempts_of(@steps[index], direction))
+      if is_wanted(old @steps, @cause, index, direction) and has_rested(was, now) {
+        has_command(result, index, direction) and after.phase is :awaiting(_)
+      } else {
+        not has_command(result, index, direction) and identical(after, was)
+      }
+    }
+  }
+
+  claim @has_sent_all_due(now)
+  claim @wakes_left() <= (old self).wakes_left()
+  claim if not (old self).has_sent_all_due(now) { @wakes_left() < (old self).wakes_left() }
+  claim if (old self).has_sent_all_due(now) { result.is_empty() and identical(self, old self) }
 
   course = @course()
   ready = ready_steps(@steps, course)
-  send_due(edit @steps, ready, course.direction, now)
+  prove every i in 0..@steps.size {
+    every direction: Direction {
+      is_wanted(@steps, @cause, i, direction) == (direction == course.direction and ready.has(i))
+    }
+  }
+
+  commands = send_due(edit @steps, ready, course.direction, now)
+  prove every i in 0..@steps.size {
+    every direction: Direction {
+      if is_wanted(@steps, @cause, i, direction) { is_wanted(old @steps, @cause, i, direction) }
+    }
+  }
+
+  proof fewer_wakes(old @steps, @steps)
+  commands
 }
 
 fn Run.observe(edit self, now: Moment) {
@@ -253,6 +318,11 @@ fn Run.observe(edit self, now: Moment) {
   claim every i, before in old @steps { kept_time(before, @steps[i], now) }
   claim if old @cause is not none { @cause == old @cause }
   claim if old @cause is none and @cause is some(cause) { is_explained(@steps, cause) }
+  claim if (old self).has_new_setback(now) {
+    @wakes_left() < (old self).wakes_left()
+  } else {
+    identical(self, old self)
+  }
 
   for edit current in @steps {
     current.observe(now)
@@ -260,6 +330,8 @@ fn Run.observe(edit self, now: Moment) {
       @cause = :gave_up(current.planned.name, setback)
     }
   }
+
+  proof fewer_wakes(old @steps, @steps)
 }
 
 fn send_due<Action: Owned + Copy, Result: Owned + Copy>(
@@ -279,7 +351,7 @@ fn send_due<Action: Owned + Copy, Result: Owned + Copy>(
   }
 
   claim every index in ready {
-    if attempts_of((old steps)[index], direction).phase is :ready {
+    if has_rested(attempts_of((old steps)[index], direction), now) {
       result.any(command => command.ticket.step == index)
     }
   }
@@ -293,7 +365,9 @@ fn send_due<Action: Owned + Copy, Result: Owned + Copy>(
     every way: Direction {
       (was, after) = (attempts_of(before, way), attempts_of(steps[index], way))
       if has_command(result, index, way) {
-        has_rested(was, now) and after.phase is :awaiting(_)
+        has_rested(was, now)
+          and after.phase is :awaiting(_)
+          and after.wakes_left(policy_of(before, way)) < was.wakes_left(policy_of(before, way))
       } else {
         identical(after, was)
       }

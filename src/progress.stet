@@ -157,7 +157,7 @@ pub spec fn Progress.only_waited(self, before: Progress<Result>) -> Bool {
 }
 
 // Returns the setback that has yet to be acted on, which may be that the deadline has come.
-spec fn Progress.new_setback(self, now: Moment) -> Setback? {
+pub spec fn Progress.new_setback(self, now: Moment) -> Setback? {
   match @phase {
     :awaiting(deadline) if deadline <= now => :timed_out
     :ended(setback) => setback
@@ -189,6 +189,17 @@ pub spec fn Progress.kept_time(
 pub spec fn Progress.allows_attempt(self, policy: Policy, now: Moment) -> Bool {
   if @new_setback(now) is some(setback) { return not @should_give_up(setback, policy) }
   @phase is :ready or (@phase is :resting(until) and until <= now)
+}
+
+// Returns how many more times the action could need the run to wake: once to send each attempt that
+// its policy has left, and once to notice how that ended.
+pub spec fn Progress.wakes_left(self, policy: Policy) -> Int {
+  attempts_left = max(policy.attempts - @setbacks, 1)
+  match @phase {
+    :ready | :resting(_) => 2 * attempts_left
+    :awaiting(_) | :ended(_) => 2 * attempts_left - 1
+    :given_up(_) | :succeeded(_) => 0
+  }
 }
 
 // Whether there's nothing more to learn from this outcome of this attempt.

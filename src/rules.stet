@@ -294,3 +294,60 @@ spec fn Run.is_blocked_by(self, blocker: Blocker) -> Bool {
     and attempts.phase is :given_up(setback)
     and setback == blocker.setback
 }
+
+pub spec fn Run.is_due(self, now: Moment) -> Bool {
+  any index in 0..@steps.size {
+    @due_at(index, :forward, now) == now or @due_at(index, :backward, now) == now
+  }
+}
+
+spec fn Run.has_new_setback(self, now: Moment) -> Bool {
+  opaque
+
+  any current in @steps {
+    current.forward.new_setback(now) is not none or current.backward.new_setback(now) is not none
+  }
+}
+
+// No action whose turn it is could be sent at this time.
+spec fn Run.has_sent_all_due(self, now: Moment) -> Bool {
+  opaque
+
+  every index in 0..@steps.size {
+    every direction: Direction {
+      if is_wanted(@steps, @cause, index, direction) {
+        not has_rested(attempts_of(@steps[index], direction), now)
+      }
+    }
+  }
+}
+
+spec fn wakes_left_for<Action: Owned, Result: Owned>(subject: Step<Action, Result>) -> Int {
+  subject.forward.wakes_left(policy_of(subject, :forward))
+    + subject.backward.wakes_left(policy_of(subject, :backward))
+}
+
+// Returns the most times that the run can ask to be woken, unless it's given more attempts.
+pub spec fn Run.wakes_left(self) -> Int {
+  claim result >= 0
+
+  @steps.sum(subject => wakes_left_for(subject))
+}
+
+proof fn fewer_wakes<Action: Owned, Result: Owned>(
+  before: [Step<Action, Result>],
+  after: [Step<Action, Result>],
+) {
+  require after.size == before.size
+  require every i in 0..before.size { wakes_left_for(after[i]) <= wakes_left_for(before[i]) }
+
+  claim after.sum(subject => wakes_left_for(subject))
+    <= before.sum(subject => wakes_left_for(subject))
+  claim if (any i in 0..before.size { wakes_left_for(after[i]) < wakes_left_for(before[i]) }) {
+    after.sum(subject => wakes_left_for(subject)) < before.sum(subject => wakes_left_for(subject))
+  }
+
+  if before.size > 0 {
+    fewer_wakes(before[..before.size - 1], after[..after.size - 1])
+  }
+}
