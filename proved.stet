@@ -154,6 +154,30 @@ pub fn stays_at_rest(edit run: Run<Int, Int>, later: Moment) -> Bool {
   run.advance(later).is_empty() and run == before
 }
 
+// After a retry, a stuck run sends each of its blockers again.
+pub fn retries_each_blocker(edit run: Run<Int, Int>, now: Moment) -> ProofOnly<Bool> {
+  claim result
+
+  :stuck(stuck) = run.status() else return proof_only(true)
+  prove not run.has_new_setback(now)
+
+  run.retry()
+  prove not run.has_new_setback(now)
+  prove every blocker in stuck.blockers {
+    run.is_ready(blocker.ticket.step, blocker.ticket.direction)
+  }
+
+  commands = run.advance(now)
+  proof_only(
+    every blocker in stuck.blockers {
+      any command in commands {
+        command.ticket.step == blocker.ticket.step
+          and command.ticket.direction == blocker.ticket.direction
+      }
+    }
+  )
+}
+
 // Reporting an outcome again changes nothing, whatever has happened in between.
 pub fn ignores_a_duplicate(
   edit run: Run<Int, Int>,

@@ -86,6 +86,9 @@ pub type Run<Action: Owned + Copy, Result: Owned + Copy> {
   // A run that wants to turn back goes on wanting to, for the same reason.
   claim every pub method { old @cause is none or @cause == old @cause }
   claim every pub method except [abort, advance] { @cause == old @cause }
+  claim every pub method {
+    if (old self).has_kept_order() { @has_kept_order() }
+  }
   // No outcome or abort can put off a run's end.
   claim every pub method except [retry, reissue] { @wakes_left() <= (old self).wakes_left() }
 
@@ -95,6 +98,8 @@ Run is Equal
 
 // Makes a run in which nothing has happened yet. The first `advance` starts it.
 pub fn Run.new(take plan: Plan<Action>) -> Run<Action, Result> fails DuplicateName {
+  claim if succeeds { result.has_kept_order() }
+
   var names = Set<Text>(), steps = List<Step<Action, Result>>()
   for planned in take plan.steps {
     if not names.add(planned.name) { fail DuplicateName { name: planned.name } }
@@ -162,8 +167,39 @@ pub fn Run.abort(edit self) -> AbortAnswer {
 // Gives each of a stuck run's blockers a new set of attempts, starting at the next `advance`. It
 // also works on a branch that has given up while others are still going.
 pub fn Run.retry(edit self) {
+  claim every blocker: Blocker {
+    if (old self).is_blocked_by(blocker) {
+      @is_ready(blocker.ticket.step, blocker.ticket.direction)
+    }
+  }
+
+  claim every index, before in old @steps {
+    every direction: Direction {
+      (was, after) = (attempts_of(before, direction), attempts_of(@steps[index], direction))
+      if is_wanted(old @steps, @cause, index, direction) and was.phase is :given_up(_) {
+        after.starts_over(was)
+      } else {
+        identical(after, was)
+      }
+    }
+  }
+
   course = @course()
-  for index in ready_steps(@steps, course) { @steps[index].progress(course.direction).revive() }
+  ready = @ready_steps(course)
+  for at, index in ready {
+    invariant every i, before in old @steps {
+      every direction: Direction {
+        (was, after) = (attempts_of(before, direction), attempts_of(@steps[i], direction))
+        if direction == course.direction and ready[..at].has(i) and was.phase is :given_up(_) {
+          after.starts_over(was)
+        } else {
+          identical(after, was)
+        }
+      }
+    }
+
+    @steps[index].progress(course.direction).revive()
+  }
 }
 
 // Stops waiting for the commands in flight, as after a restart that may have lost them, so that the
@@ -172,6 +208,11 @@ pub fn Run.retry(edit self) {
 // They get new tickets. If they kept the old ones, the failure of a repeat would hide the fact that
 // the original may have succeeded.
 pub fn Run.reissue(edit self) {
+  claim every index, before in old @steps {
+    @steps[index].forward.stops_waiting(before.forward)
+      and @steps[index].backward.stops_waiting(before.backward)
+  }
+
   for edit current in @steps {
     current.forward.abandon()
     current.backward.abandon()
@@ -221,7 +262,15 @@ pub fn Run.advance(edit self, now: Moment) -> List<Command<Action, Result>> {
     }
   }
 
+  // Nothing that's due is left unsent.
   claim @has_sent_all_due(now)
+  claim every index in 0..@steps.size {
+    every direction: Direction {
+      if (old self).is_ready(index, direction) and not (old self).has_new_setback(now) {
+        has_command(result, index, direction)
+      }
+    }
+  }
 
   // Waking a run when something is due brings it nearer to its end, and otherwise does nothing.
   claim if (old self).is_due(now) { @wakes_left() < (old self).wakes_left() }
@@ -294,12 +343,7 @@ fn Run.send_wanted(edit self, now: Moment) -> List<Command<Action, Result>> {
   claim if (old self).has_sent_all_due(now) { result.is_empty() and identical(self, old self) }
 
   course = @course()
-  ready = ready_steps(@steps, course)
-  prove every i in 0..@steps.size {
-    every direction: Direction {
-      is_wanted(@steps, @cause, i, direction) == (direction == course.direction and ready.has(i))
-    }
-  }
+  ready = @ready_steps(course)
 
   commands = send_due(edit @steps, ready, course.direction, now)
   prove every i in 0..@steps.size {

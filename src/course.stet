@@ -30,14 +30,20 @@ fn Run.is_past_return(self) -> Bool {
 }
 
 // Returns the steps whose turn it is, including any that are between attempts or have given up.
-fn ready_steps<Action: Owned, Result: Owned>(
-  steps: [Step<Action, Result>],
-  course: Course,
-) -> List<Size> {
+fn Run.ready_steps(self, course: Course) -> List<Size> {
+  proved require course == @course()
+  claim every index in result { index < @steps.size }
+  claim every index in 0..@steps.size {
+    every direction: Direction {
+      is_wanted(@steps, @cause, index, direction)
+        == (direction == course.direction and result.has(index))
+    }
+  }
+
   match course {
-    :forward => ready_to_do(steps)
-    :undecided => ready_to_do(steps).filter(index => steps[index].may_forbid_return())
-    :backward => ready_to_undo(steps)
+    :forward => ready_to_do(@steps)
+    :undecided => ready_to_do(@steps).filter(index => @steps[index].may_forbid_return())
+    :backward => ready_to_undo(@steps)
     :halted => []
   }
 }

@@ -191,6 +191,20 @@ pub spec fn Progress.allows_attempt(self, policy: Policy, now: Moment) -> Bool {
   @phase is :ready or (@phase is :resting(until) and until <= now)
 }
 
+// Whether this is `before`, ready to be sent and with all of its attempts to come.
+pub spec fn Progress.starts_over(self, before: Progress<Result>) -> Bool {
+  @phase is :ready and @setbacks == 0 and @sent == before.sent and @in_doubt == before.in_doubt
+}
+
+// Whether this is `before`, but ready to be sent again at no cost if it was in flight.
+pub spec fn Progress.stops_waiting(self, before: Progress<Result>) -> Bool {
+  if before.phase is not :awaiting(_) { return identical(self, before) }
+  @phase is :ready
+    and @setbacks == before.setbacks
+    and @sent == before.sent
+    and @in_doubt == before.in_doubt
+}
+
 // Returns how many more times the action could need the run to wake: once to send each attempt that
 // its policy has left, and once to notice how that ended.
 pub spec fn Progress.wakes_left(self, policy: Policy) -> Int {

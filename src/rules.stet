@@ -301,7 +301,13 @@ pub spec fn Run.is_due(self, now: Moment) -> Bool {
   }
 }
 
-spec fn Run.has_new_setback(self, now: Moment) -> Bool {
+// The action is wanted, and has no pause to wait out.
+pub spec fn Run.is_ready(self, index: Int, direction: Direction) -> Bool {
+  is_wanted(@steps, @cause, index, direction)
+    and attempts_of(@steps[index], direction).phase is :ready
+}
+
+pub spec fn Run.has_new_setback(self, now: Moment) -> Bool {
   opaque
 
   any current in @steps {
@@ -349,5 +355,50 @@ proof fn fewer_wakes<Action: Owned, Result: Owned>(
 
   if before.size > 0 {
     fewer_wakes(before[..before.size - 1], after[..after.size - 1])
+  }
+}
+
+// No step has been sent ahead of those that it follows. This isn't a claim on the type, since
+// loading a run would then have to compare every pair of steps.
+pub spec fn Run.has_kept_order(self) -> Bool {
+  every later, subject in @steps {
+    every earlier in 0..later {
+      if subject.forward.sent > 0 and follows(@steps, later, earlier) {
+        has_worked(@steps[earlier].forward)
+      }
+    }
+  }
+}
+
+// Compensation has begun, and yet a point of no return may have been passed.
+spec fn is_contradicted<Action: Owned, Result: Owned>(steps: [Step<Action, Result>]) -> Bool {
+  not can_turn_back(steps) and any other in steps { other.backward.sent > 0 }
+}
+
+// If there's work left and nothing is in flight, it's some step's turn.
+proof fn something_is_wanted<Action: Owned + Copy, Result: Owned + Copy>(run: Run<Action, Result>) {
+  claim if (any subject in run.steps { not has_worked(subject.forward) }) {
+    any index in 0..run.steps.size { is_next_to_do(run.steps, index) }
+  }
+
+  claim if (any subject in run.steps { remains(subject) })
+      and (every subject in run.steps { not is_awaited(subject) }) {
+    any index in 0..run.steps.size { is_next_to_undo(run.steps, index) }
+  }
+
+  claim every index, subject in run.steps {
+    if run.has_kept_order() and may_be_final(subject) and not has_worked(subject.forward) {
+      is_next_to_do(run.steps, index)
+    }
+  }
+
+  if run.steps.find_where(subject => not has_worked(subject.forward)) is some(first) {
+    prove is_next_to_do(run.steps, first)
+  }
+
+  if run.steps.find_last_where(subject => remains(subject)) is some(last) {
+    prove if (every subject in run.steps { not is_awaited(subject) }) {
+      is_next_to_undo(run.steps, last)
+    }
   }
 }

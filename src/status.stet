@@ -100,6 +100,12 @@ pub fn Run.status(self) -> Status {
       }
   }
 
+  // There's always one to deal with, unless the run has been told contradictory things.
+  claim if result is :stuck(stuck) {
+    (stuck.course is :halted) == is_contradicted(@steps)
+      and (stuck.course is :halted or not @has_kept_order() or stuck.blockers.size > 0)
+  }
+
   course = @course()
   if @is_busy() {
     return if course is :backward { :compensating } else { :running }
@@ -107,6 +113,11 @@ pub fn Run.status(self) -> Status {
 
   if @is_completed() { return :completed }
   if course is :backward and not @steps.any(other => other.is_in_effect()) { return :aborted }
+
+  proof something_is_wanted(self)
+  prove course is :halted
+    or not @has_kept_order()
+    or any index in 0..@steps.size { is_wanted(@steps, @cause, index, course.direction) }
 
   to_do = names_where(@steps, other => course is not :backward and not other.is_done())
   to_undo = names_where(@steps, other => course is not :forward and other.is_in_effect())
@@ -130,7 +141,7 @@ fn Run.blockers(self) -> List<Blocker> {
 
   course = @course()
   direction = course.direction
-  ready_steps(@steps, course).sorted().filter_map(index => {
+  @ready_steps(course).sorted().filter_map(index => {
     wanted = @steps[index].progress(direction)
     :given_up(setback) = wanted.phase else return none
     in_doubt = wanted.in_doubt.map(attempt => Ticket { step: index, direction, attempt })
@@ -177,12 +188,7 @@ pub fn Run.wake_at(self, now: Moment) -> Moment? {
   }
 
   course = @course()
-  ready = ready_steps(@steps, course)
-  prove every i in 0..@steps.size {
-    every direction: Direction {
-      is_wanted(@steps, @cause, i, direction) == (direction == course.direction and ready.has(i))
-    }
-  }
+  ready = @ready_steps(course)
 
   spec in_flight = earliest
   for at, index in ready {
