@@ -98,7 +98,30 @@ Run is Equal
 
 // Makes a run in which nothing has happened yet. The first `advance` starts it.
 pub fn Run.new(take plan: Plan<Action>) -> Run<Action, Result> fails DuplicateName {
-  claim if succeeds { result.has_kept_order() }
+  spec written = old plan.steps
+
+  claim fails == any i, planned in written {
+    any j in 0..i { written[j].name == planned.name }
+  }
+
+  claim if succeeds {
+    result.cause is none
+      and result.steps.size == written.size
+      and every i, current in result.steps {
+        identical(current.planned, written[i])
+          and current.forward.sent == 0
+          and current.backward.sent == 0
+      }
+  }
+
+  // So the order that the other claims speak of is the one that was written.
+  claim if succeeds {
+    result.has_kept_order() and every later in 0..written.size {
+      every earlier in 0..written.size {
+        follows(result.steps, later, earlier) == waits_for(written, later, earlier)
+      }
+    }
+  }
 
   var names = Set<Text>(), steps = List<Step<Action, Result>>()
   for planned in take plan.steps {

@@ -27,6 +27,11 @@ pub fn step<Action: Owned>(
   policy: Policy = Policy {},
   undo_policy: Policy? = none,
 ) -> Plan<Action> {
+  claim is_only_step(result, name, old action, policy)
+  claim result.steps[0].undo is :by(its_undo, its_policy)
+    and identical(its_undo, old undo)
+    and its_policy == (undo_policy else policy)
+
   single_step(name, action, policy, :by(undo, undo_policy else policy))
 }
 
@@ -36,6 +41,8 @@ pub fn step_without_undo<Action: Owned>(
   take action: Action,
   policy: Policy = Policy {},
 ) -> Plan<Action> {
+  claim is_only_step(result, name, old action, policy) and result.steps[0].undo is :not_needed
+
   single_step(name, action, policy, :not_needed)
 }
 
@@ -45,20 +52,40 @@ pub fn point_of_no_return<Action: Owned>(
   take action: Action,
   policy: Policy = Policy {},
 ) -> Plan<Action> {
+  claim is_only_step(result, name, old action, policy) and result.steps[0].undo is :impossible
+
   single_step(name, action, policy, :impossible)
 }
 
 // Each of these starts once all those before it have succeeded.
 pub fn sequence<Action: Owned>(take plans: List<Plan<Action>>) -> Plan<Action> {
+  claim is_group(result.steps, old plans, in_turn: true)
+
   var whole = Plan<Action> {}
-  for plan in take plans { whole.add_after(plan) }
+  for at, plan in take plans {
+    invariant is_group(whole.steps, (old plans)[..at], in_turn: true)
+
+    spec before = whole.steps
+    whole.add_after(plan)
+    proof group_grows(before, whole.steps, (old plans)[..at + 1], in_turn: true)
+  }
+
   whole
 }
 
 // These start together, and none of them waits for another.
 pub fn parallel<Action: Owned>(take branches: List<Plan<Action>>) -> Plan<Action> {
+  claim is_group(result.steps, old branches, in_turn: false)
+
   var whole = Plan<Action> {}
-  for branch in take branches { whole.add_beside(branch) }
+  for at, branch in take branches {
+    invariant is_group(whole.steps, (old branches)[..at], in_turn: false)
+
+    spec before = whole.steps
+    whole.add_beside(branch)
+    proof group_grows(before, whole.steps, (old branches)[..at + 1], in_turn: false)
+  }
+
   whole
 }
 
@@ -111,4 +138,89 @@ spec fn joins<Action: Owned>(
       identical(PlannedStep { ..moved, rank: planned.rank }, planned)
         and moved.rank - whole[first.size].rank == planned.rank - second[0].rank
     }
+}
+
+spec fn is_only_step<Action: Owned>(
+  plan: Plan<Action>,
+  name: Str,
+  action: Action,
+  policy: Policy,
+) -> Bool {
+  plan.steps.size == 1
+    and plan.steps[0].name == name
+    and identical(plan.steps[0].action, action)
+    and plan.steps[0].policy == policy
+}
+
+// Whether the step at `later` has to wait for the one at `earlier`.
+spec fn waits_for<Action: Owned>(steps: [PlannedStep<Action>], later: Int, earlier: Int) -> Bool {
+  0 <= earlier < later < steps.size and steps[earlier].rank < steps[later].rank
+}
+
+// Returns where the steps of `parts[k]` begin in a group that's made of `parts`.
+spec fn start_of<Action: Owned>(parts: [Plan<Action>], k: Int) -> Int {
+  claim result >= 0
+
+  if k <= 0 or k > parts.size { 0 } else { start_of(parts, k - 1) + parts[k - 1].steps.size }
+}
+
+// Whether `whole` has just the steps of `parts`, as they were written. Within a part, a step waits
+// for just those that it did. It waits for every step of the earlier parts if they're taken in
+// turn, and otherwise for none.
+spec fn is_group<Action: Owned>(
+  whole: [PlannedStep<Action>],
+  parts: [Plan<Action>],
+  in_turn: Bool,
+) -> Bool {
+  whole.size == start_of(parts, parts.size)
+    and every k, member in parts { holds_part(whole, start_of(parts, k), member.steps, in_turn) }
+}
+
+spec fn holds_part<Action: Owned>(
+  whole: [PlannedStep<Action>],
+  start: Int,
+  steps: [PlannedStep<Action>],
+  in_turn: Bool,
+) -> Bool {
+  0 <= start <= whole.size - steps.size and every i, planned in steps {
+    identical(PlannedStep { ..whole[start + i], rank: planned.rank }, planned)
+      and (every j in 0..i {
+        waits_for(whole, start + i, start + j) == waits_for(steps, i, j)
+      })
+      and (every j in 0..start { waits_for(whole, start + i, j) == in_turn })
+  }
+}
+
+proof fn same_starts<Action: Owned>(parts: [Plan<Action>], count: Int, k: Int) {
+  require 0 <= k <= count <= parts.size
+  claim start_of(parts[..count], k) == start_of(parts, k)
+
+  if k > 0 { same_starts(parts, count, k - 1) }
+}
+
+proof fn group_grows<Action: Owned>(
+  before: [PlannedStep<Action>],
+  after: [PlannedStep<Action>],
+  parts: [Plan<Action>],
+  in_turn: Bool,
+) {
+  require parts.size > 0 and is_group(before, parts[..parts.size - 1], in_turn)
+  require joins(before, parts[parts.size - 1].steps, after)
+  require every i in 0..before.size {
+    every j in before.size..after.size { (after[i].rank < after[j].rank) == in_turn }
+  }
+
+  claim is_group(after, parts, in_turn)
+
+  last = parts.size - 1
+  prove every k in 0..=last { start_of(parts[..last], k) == start_of(parts, k) } by {
+    same_starts(parts, last, k)
+  }
+
+  prove holds_part(after, before.size, parts[last].steps, in_turn)
+  prove every k in 0..last {
+    holds_part(after, start_of(parts, k), parts[k].steps, in_turn)
+  } by {
+    prove holds_part(before, start_of(parts, k), parts[k].steps, in_turn)
+  }
 }
