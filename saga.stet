@@ -109,8 +109,8 @@ pub fn Run.new(take plan: Plan<Action>) -> Run<Action, Result> fails DuplicateNa
       and result.steps.size == written.size
       and every i, current in result.steps {
         identical(current.planned, written[i])
-          and current.forward.sent == 0
-          and current.backward.sent == 0
+          and current.forward.is_untried()
+          and current.backward.is_untried()
       }
   }
 
@@ -159,6 +159,18 @@ pub fn Run.report(edit self, ticket: Ticket, take outcome: Outcome<Result>) fail
         and old outcome is :succeeded(_)
       has_worked(attempts_of(@steps[index], direction))
         == (is_success or has_worked(attempts_of(before, direction)))
+    }
+  }
+
+  // It only ends the wait for its own attempt, and a success is kept with the result that it gave.
+  claim every index, before in old @steps {
+    every direction: Direction {
+      (was, after) = (attempts_of(before, direction), attempts_of(@steps[index], direction))
+      if succeeds and ticket.step == index and ticket.direction == direction {
+        after.took_in(was, ticket.attempt, old outcome)
+      } else {
+        identical(after, was)
+      }
     }
   }
 

@@ -191,6 +191,26 @@ pub spec fn Progress.allows_attempt(self, policy: Policy, now: Moment) -> Bool {
   @phase is :ready or (@phase is :resting(until) and until <= now)
 }
 
+pub spec fn Progress.is_untried(self) -> Bool { @sent == 0 and @setbacks == 0 }
+
+// Whether this is `before`, once it has been told this outcome of this attempt.
+pub spec fn Progress.took_in(
+  self,
+  before: Progress<Result>,
+  attempt: Int,
+  outcome: Outcome<Result>,
+) -> Bool {
+  if before.phase is :succeeded(_) { return identical(self, before) }
+  is_awaited = attempt == before.sent and before.phase is :awaiting(_)
+  @sent == before.sent and @setbacks == before.setbacks and match outcome {
+    :succeeded(value) => @phase is :succeeded(kept) and identical(kept, value)
+    :failed if is_awaited => @phase is :ended(:failed)
+    :refused if is_awaited => @phase is :ended(:refused)
+    :unknown if is_awaited => @phase is :ended(:unknown)
+    else => identical(@phase, before.phase)
+  }
+}
+
 // Whether this is `before`, ready to be sent and with all of its attempts to come.
 pub spec fn Progress.starts_over(self, before: Progress<Result>) -> Bool {
   @phase is :ready and @setbacks == 0 and @sent == before.sent and @in_doubt == before.in_doubt
