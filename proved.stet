@@ -139,7 +139,11 @@ pub fn never_hangs(edit run: Run<Int, Int>, start: Moment) -> Bool {
     decreases run.wakes_left()
 
     now = wake
+    spec before = run.wakes_left()
     _ = run.advance(now)
+
+    // The run asked for this wake, so it wasn't wasted.
+    prove 0 <= run.wakes_left() < before
   }
 
   run.status() is :completed | :aborted | :stuck(_)

@@ -335,6 +335,8 @@ spec fn wakes_left_for<Action: Owned, Result: Owned>(subject: Step<Action, Resul
 
 // Returns the most times that the run can ask to be woken, unless it's given more attempts.
 pub spec fn Run.wakes_left(self) -> Int {
+  opaque
+
   claim result >= 0
 
   @steps.sum(subject => wakes_left_for(subject))

@@ -163,6 +163,7 @@ pub fn Run.wake_at(self, now: Moment) -> Moment? {
   claim (result is not none) == @can_go_on()
 
   // It's the first time at which something is due.
+  claim if result is some(wake) { @is_due(wake) }
   claim if result is some(wake) {
     any index in 0..@steps.size {
       @due_at(index, :forward, now) == wake or @due_at(index, :backward, now) == wake
