@@ -63,6 +63,7 @@ pub fn sequence<Action: Owned>(take plans: List<Plan<Action>>) -> Plan<Action> {
 
   var whole = Plan<Action> {}
   for at, plan in take plans {
+    // So far, it's the sequence of the plans before this one.
     invariant is_group(whole.steps, (old plans)[..at], in_turn: true)
 
     spec before = whole.steps
@@ -79,6 +80,7 @@ pub fn parallel<Action: Owned>(take branches: List<Plan<Action>>) -> Plan<Action
 
   var whole = Plan<Action> {}
   for at, branch in take branches {
+    // So far, it's the group of the branches before this one.
     invariant is_group(whole.steps, (old branches)[..at], in_turn: false)
 
     spec before = whole.steps
@@ -191,13 +193,6 @@ spec fn holds_part<Action: Owned>(
   }
 }
 
-proof fn same_starts<Action: Owned>(parts: [Plan<Action>], count: Int, k: Int) {
-  require 0 <= k <= count <= parts.size
-  claim start_of(parts[..count], k) == start_of(parts, k)
-
-  if k > 0 { same_starts(parts, count, k - 1) }
-}
-
 proof fn group_grows<Action: Owned>(
   before: [PlannedStep<Action>],
   after: [PlannedStep<Action>],
@@ -211,16 +206,4 @@ proof fn group_grows<Action: Owned>(
   }
 
   claim is_group(after, parts, in_turn)
-
-  last = parts.size - 1
-  prove every k in 0..=last { start_of(parts[..last], k) == start_of(parts, k) } by {
-    same_starts(parts, last, k)
-  }
-
-  prove holds_part(after, before.size, parts[last].steps, in_turn)
-  prove every k in 0..last {
-    holds_part(after, start_of(parts, k), parts[k].steps, in_turn)
-  } by {
-    prove holds_part(before, start_of(parts, k), parts[k].steps, in_turn)
-  }
 }

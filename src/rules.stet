@@ -393,14 +393,4 @@ proof fn something_is_wanted<Action: Owned + Copy, Result: Owned + Copy>(run: Ru
       is_next_to_do(run.steps, index)
     }
   }
-
-  if run.steps.find_where(subject => not has_worked(subject.forward)) is some(first) {
-    prove is_next_to_do(run.steps, first)
-  }
-
-  if run.steps.find_last_where(subject => remains(subject)) is some(last) {
-    prove if (every subject in run.steps { not is_awaited(subject) }) {
-      is_next_to_undo(run.steps, last)
-    }
-  }
 }
