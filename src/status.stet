@@ -68,7 +68,7 @@ pub fn Run.status(self) -> Status {
   // A stuck run names every step that remains, unless it has to go forward.
   claim if result is :stuck(stuck) {
     if stuck.course is :forward {
-      not can_turn_back(@steps) or @cause is none
+      has_passed_return(@steps) or @cause is none
     } else {
       every current in @steps {
         if remains(current) { stuck.to_undo.has(current.planned.name) }
@@ -103,6 +103,7 @@ pub fn Run.status(self) -> Status {
   // There's always one to deal with, unless the run has been told contradictory things.
   claim if result is :stuck(stuck) {
     (stuck.course is :halted) == is_contradicted(@steps)
+      and (stuck.course is not :undecided or not has_passed_return(@steps))
       and (stuck.course is :halted or not @has_kept_order() or stuck.blockers.size > 0)
   }
 
