@@ -192,18 +192,3 @@ spec fn holds_part<Action: Owned>(
       and (every j in 0..start { waits_for(whole, start + i, j) == in_turn })
   }
 }
-
-proof fn group_grows<Action: Owned>(
-  before: [PlannedStep<Action>],
-  after: [PlannedStep<Action>],
-  parts: [Plan<Action>],
-  in_turn: Bool,
-) {
-  require parts.size > 0 and is_group(before, parts[..parts.size - 1], in_turn)
-  require joins(before, parts[parts.size - 1].steps, after)
-  require every i in 0..before.size {
-    every j in before.size..after.size { (after[i].rank < after[j].rank) == in_turn }
-  }
-
-  claim is_group(after, parts, in_turn)
-}

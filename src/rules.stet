@@ -155,18 +155,6 @@ spec fn is_on_record<Action: Owned, Result: Owned>(
   is_planned and attempts_of(sender, ticket.direction).in_doubt.has(ticket.attempt)
 }
 
-spec fn policy_of<Action: Owned, Result: Owned>(
-  subject: Step<Action, Result>,
-  direction: Direction,
-) -> Policy {
-  if direction is :backward and subject.planned.undo is :by(_, policy) { return policy }
-  subject.planned.policy
-}
-
-spec fn has_rested<Result: Owned>(attempts: Progress<Result>, now: Moment) -> Bool {
-  attempts.phase is :ready or (attempts.phase is :resting(until) and until <= now)
-}
-
 // The command is the attempt that the run is waiting for, and has its step's name and result.
 spec fn is_just_sent<Action: Owned, Result: Owned>(
   steps: [Step<Action, Result>],
@@ -210,15 +198,6 @@ spec fn only_waited<Action: Owned, Result: Owned>(
     and after.backward.only_waited(before.backward)
 }
 
-spec fn kept_time<Action: Owned, Result: Owned>(
-  before: Step<Action, Result>,
-  after: Step<Action, Result>,
-  now: Moment,
-) -> Bool {
-  after.forward.kept_time(before.forward, policy_of(before, :forward), now)
-    and after.backward.kept_time(before.backward, policy_of(before, :backward), now)
-}
-
 pub spec fn Run.is_sent(self, ticket: Ticket) -> Bool {
   @steps.get(ticket.step) is some(sender)
     and 1 <= ticket.attempt <= attempts_of(sender, ticket.direction).sent
@@ -252,37 +231,6 @@ pub spec fn Run.may_have_passed(self, index: Int) -> Bool {
 
 pub spec fn Run.has_passed_any(self) -> Bool { has_passed_return(@steps) }
 
-// An attempt is in flight or has just ended, or the action is wanted and has attempts left.
-spec fn Run.is_under_way(self, index: Int, direction: Direction) -> Bool {
-  subject = @steps.get(index) else return false
-  match attempts_of(subject, direction).phase {
-    :awaiting(_) | :ended(_) => true
-    :ready | :resting(_) => is_wanted(@steps, @cause, index, direction)
-    :given_up(_) | :succeeded(_) => false
-  }
-}
-
-pub spec fn Run.can_go_on(self) -> Bool {
-  any index in 0..@steps.size {
-    @is_under_way(index, :forward) or @is_under_way(index, :backward)
-  }
-}
-
-// Returns when an action that's under way next needs attention, which is never before `now`.
-spec fn Run.due_at(self, index: Int, direction: Direction, now: Moment) -> Moment? {
-  if not @is_under_way(index, direction) { return none }
-  match attempts_of(@steps[index], direction).phase {
-    :awaiting(time) | :resting(time) if time > now => time
-    else => now
-  }
-}
-
-// None means never.
-spec fn is_no_later(time: Moment?, limit: Moment?) -> Bool {
-  latest = limit else return true
-  time is some(moment) and moment <= latest
-}
-
 // The blocker describes an action that's wanted, but has been given up on.
 spec fn Run.is_blocked_by(self, blocker: Blocker) -> Bool {
   ticket = blocker.ticket
@@ -293,71 +241,6 @@ spec fn Run.is_blocked_by(self, blocker: Blocker) -> Bool {
     and ticket.attempt == attempts.sent
     and attempts.phase is :given_up(setback)
     and setback == blocker.setback
-}
-
-pub spec fn Run.is_due(self, now: Moment) -> Bool {
-  any index in 0..@steps.size {
-    @due_at(index, :forward, now) == now or @due_at(index, :backward, now) == now
-  }
-}
-
-// The action is wanted, and has no pause to wait out.
-pub spec fn Run.is_ready(self, index: Int, direction: Direction) -> Bool {
-  is_wanted(@steps, @cause, index, direction)
-    and attempts_of(@steps[index], direction).phase is :ready
-}
-
-pub spec fn Run.has_new_setback(self, now: Moment) -> Bool {
-  opaque
-
-  any current in @steps {
-    current.forward.new_setback(now) is not none or current.backward.new_setback(now) is not none
-  }
-}
-
-// No action whose turn it is could be sent at this time.
-spec fn Run.has_sent_all_due(self, now: Moment) -> Bool {
-  opaque
-
-  every index in 0..@steps.size {
-    every direction: Direction {
-      if is_wanted(@steps, @cause, index, direction) {
-        not has_rested(attempts_of(@steps[index], direction), now)
-      }
-    }
-  }
-}
-
-spec fn wakes_left_for<Action: Owned, Result: Owned>(subject: Step<Action, Result>) -> Int {
-  subject.forward.wakes_left(policy_of(subject, :forward))
-    + subject.backward.wakes_left(policy_of(subject, :backward))
-}
-
-// Returns the most times that the run can ask to be woken, unless it's given more attempts.
-pub spec fn Run.wakes_left(self) -> Int {
-  opaque
-
-  claim result >= 0
-
-  @steps.sum(subject => wakes_left_for(subject))
-}
-
-proof fn fewer_wakes<Action: Owned, Result: Owned>(
-  before: [Step<Action, Result>],
-  after: [Step<Action, Result>],
-) {
-  require after.size == before.size
-  require every i in 0..before.size { wakes_left_for(after[i]) <= wakes_left_for(before[i]) }
-
-  claim after.sum(subject => wakes_left_for(subject))
-    <= before.sum(subject => wakes_left_for(subject))
-  claim if (any i in 0..before.size { wakes_left_for(after[i]) < wakes_left_for(before[i]) }) {
-    after.sum(subject => wakes_left_for(subject)) < before.sum(subject => wakes_left_for(subject))
-  }
-
-  if before.size > 0 {
-    fewer_wakes(before[..before.size - 1], after[..after.size - 1])
-  }
 }
 
 // No step has been sent ahead of those that it follows. This isn't a claim on the type, since
@@ -375,22 +258,4 @@ pub spec fn Run.has_kept_order(self) -> Bool {
 // Compensation has begun, and yet a point of no return may have been passed.
 spec fn is_contradicted<Action: Owned, Result: Owned>(steps: [Step<Action, Result>]) -> Bool {
   not can_turn_back(steps) and any other in steps { other.backward.sent > 0 }
-}
-
-// If there's work left and nothing is in flight, it's some step's turn.
-proof fn something_is_wanted<Action: Owned + Copy, Result: Owned + Copy>(run: Run<Action, Result>) {
-  claim if (any subject in run.steps { not has_worked(subject.forward) }) {
-    any index in 0..run.steps.size { is_next_to_do(run.steps, index) }
-  }
-
-  claim if (any subject in run.steps { remains(subject) })
-      and (every subject in run.steps { not is_awaited(subject) }) {
-    any index in 0..run.steps.size { is_next_to_undo(run.steps, index) }
-  }
-
-  claim every index, subject in run.steps {
-    if run.has_kept_order() and may_be_final(subject) and not has_worked(subject.forward) {
-      is_next_to_do(run.steps, index)
-    }
-  }
 }

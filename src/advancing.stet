@@ -1,0 +1,119 @@
+// The two halves of `advance`: acting on the time, and then sending what is due.
+part of saga
+
+// Times out what is overdue, and decides whether to retry after each setback.
+fn Run.observe(edit self, now: Moment) {
+  claim @steps.size == old @steps.size
+  claim every i, before in old @steps { only_waited(before, @steps[i]) }
+  claim every i, before in old @steps { kept_time(before, @steps[i], now) }
+  claim if old @cause is not none { @cause == old @cause }
+  claim if old @cause is none and @cause is some(cause) { is_explained(@steps, cause) }
+  claim if (old self).has_new_setback(now) {
+    @wakes_left() < (old self).wakes_left()
+  } else {
+    identical(self, old self)
+  }
+
+  for edit current in @steps {
+    current.observe(now)
+    if @cause is none and current.forward.phase is :given_up(setback) {
+      @cause = :gave_up(current.planned.name, setback)
+    }
+  }
+
+  proof fewer_wakes(old @steps, @steps)
+}
+
+// Sends each action whose turn it is, unless it's in flight, resting or given up on.
+fn Run.send_wanted(edit self, now: Moment) -> List<Command<Action, Result>> {
+  claim @cause == old @cause and forgets_nothing(old @steps, @steps)
+  claim every command in result {
+    is_wanted(old @steps, @cause, command.ticket.step, command.ticket.direction)
+      and is_on_record(@steps, command)
+      and is_just_sent(@steps, command, now)
+      and not (old self).is_sent(command.ticket)
+  }
+
+  claim every index, before in old @steps {
+    every direction: Direction {
+      (was, after) = (attempts_of(before, direction), attempts_of(@steps[index], direction))
+      if is_wanted(old @steps, @cause, index, direction) and has_rested(was, now) {
+        has_command(result, index, direction) and after.phase is :awaiting(_)
+      } else {
+        not has_command(result, index, direction) and identical(after, was)
+      }
+    }
+  }
+
+  claim @has_sent_all_due(now)
+  claim @wakes_left() <= (old self).wakes_left()
+  claim if not (old self).has_sent_all_due(now) { @wakes_left() < (old self).wakes_left() }
+  claim if (old self).has_sent_all_due(now) { result.is_empty() and identical(self, old self) }
+
+  course = @course()
+  ready = @ready_steps(course)
+  commands = send_due(edit @steps, ready, course.direction, now)
+  prove every i in 0..@steps.size {
+    every direction: Direction {
+      if is_wanted(@steps, @cause, i, direction) { is_wanted(old @steps, @cause, i, direction) }
+    }
+  }
+
+  proof fewer_wakes(old @steps, @steps)
+  commands
+}
+
+fn send_due<Action: Owned + Copy, Result: Owned + Copy>(
+  edit steps: [Step<Action, Result>],
+  ready: [Size],
+  direction: Direction,
+  now: Moment,
+) -> List<Command<Action, Result>> {
+  proved require every index in ready { index < steps.size }
+  claim forgets_nothing(old steps, steps)
+  claim every command in result {
+    command.ticket.direction == direction
+      and ready.has(command.ticket.step)
+      and is_on_record(steps, command)
+      and is_just_sent(steps, command, now)
+      and command.ticket.attempt > attempts_of((old steps)[command.ticket.step], direction).sent
+  }
+
+  claim every index in ready {
+    if has_rested(attempts_of((old steps)[index], direction), now) {
+      result.any(command => command.ticket.step == index)
+    }
+  }
+
+  claim every i, current in steps {
+    current.backward.sent == (old steps)[i].backward.sent
+      or (direction is :backward and current.planned.undo is :by(_, _))
+  }
+
+  claim every index, before in old steps {
+    every way: Direction {
+      (was, after) = (attempts_of(before, way), attempts_of(steps[index], way))
+      if has_command(result, index, way) {
+        has_rested(was, now)
+          and after.phase is :awaiting(_)
+          and after.wakes_left(policy_of(before, way)) < was.wakes_left(policy_of(before, way))
+      } else {
+        identical(after, was)
+      }
+    }
+  }
+
+  var commands = List<Command<Action, Result>>()
+  for index in ready {
+    invariant every i, current in steps {
+      identical(current, (old steps)[i]) or commands.any(command => command.ticket.step == i)
+    }
+
+    edit current = steps[index]
+    if current.progress(direction).is_due(now) {
+      commands.push(current.send(index, direction, now))
+    }
+  }
+
+  commands
+}
