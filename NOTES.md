@@ -11,6 +11,7 @@
 4. A run never hangs silently. It has finished, is stuck, or says when to wake it, and trouble in one branch doesn't hold up compensation in the branch beside it.
 5. Hearing an outcome again changes nothing, however much later it comes.
 6. A run that's saved and loaded decides just what it would have decided anyway.
+7. An abort is never forgotten. A run that wants to turn back keeps its first cause, and starts no step unless a point of no return succeeds.
 
 ## Other rules
 - An aborted run waits for a step that's in flight to answer or time out before it compensates that step, and doesn't retry it.
