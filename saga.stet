@@ -326,7 +326,7 @@ pub fn Run.advance(edit self, now: Moment) -> List<Command<Action, Result>> {
       (was, policy) = (attempts_of(before, direction), policy_of(before, direction))
       after = attempts_of(@steps[index], direction)
       if has_command(result, index, direction) {
-        was.allows_attempt(policy, now)
+        was.allows_attempt(policy, now) and after.made_attempt(was, now)
       } else {
         after.only_waited(was) and after.kept_time(was, policy, now)
       }

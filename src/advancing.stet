@@ -38,7 +38,9 @@ fn Run.send_wanted(edit self, now: Moment) -> List<Command<Action, Result>> {
     every direction: Direction {
       (was, after) = (attempts_of(before, direction), attempts_of(@steps[index], direction))
       if is_wanted(old @steps, @cause, index, direction) and has_rested(was, now) {
-        has_command(result, index, direction) and after.phase is :awaiting(_)
+        has_command(result, index, direction)
+          and after.phase is :awaiting(_)
+          and after.made_attempt(was, now)
       } else {
         not has_command(result, index, direction) and identical(after, was)
       }
@@ -96,6 +98,7 @@ fn send_due<Action: Owned + Copy, Result: Owned + Copy>(
       if has_command(result, index, way) {
         has_rested(was, now)
           and after.phase is :awaiting(_)
+          and after.made_attempt(was, now)
           and after.wakes_left(policy_of(before, way)) < was.wakes_left(policy_of(before, way))
       } else {
         identical(after, was)

@@ -191,6 +191,14 @@ pub spec fn Progress.allows_attempt(self, policy: Policy, now: Moment) -> Bool {
   @phase is :ready or (@phase is :resting(until) and until <= now)
 }
 
+// Whether this is `before` with just one more attempt. Sending it costs nothing in itself, so only
+// the setback of the attempt before it may have been counted.
+pub spec fn Progress.made_attempt(self, before: Progress<Result>, now: Moment) -> Bool {
+  @sent == before.sent + 1
+    and @in_doubt == before.in_doubt + [@sent]
+    and @setbacks == before.setbacks + if before.new_setback(now) is none { 0 } else { 1 }
+}
+
 pub spec fn Progress.is_untried(self) -> Bool { @sent == 0 and @setbacks == 0 }
 
 // Whether this is `before`, once it has been told this outcome of this attempt.
