@@ -169,8 +169,12 @@ spec fn Progress.should_give_up(self, setback: Setback, policy: Policy) -> Bool 
   setback is :refused or @setbacks + 1 >= policy.attempts
 }
 
-// Whether this is what the policy makes of `before` at this time. It doesn't say how long a pause
-// is.
+// Returns when the policy's pause ends, if the next setback is noticed now.
+spec fn Progress.pause_end(self, policy: Policy, now: Moment) -> Moment? {
+  now + try policy.delay_after(@setbacks + 1)
+}
+
+// Whether this is what the policy makes of `before` at this time.
 pub spec fn Progress.kept_time(
   self,
   before: Progress<Result>,
@@ -180,14 +184,23 @@ pub spec fn Progress.kept_time(
   setback = before.new_setback(now) else return identical(self, before)
   @setbacks == before.setbacks + 1 and match @phase {
     :given_up(reason) => before.should_give_up(setback, policy) and reason == setback
-    :resting(_) => not before.should_give_up(setback, policy)
+    :resting(until) => {
+      not before.should_give_up(setback, policy)
+        and until == before.pause_end(policy, now)
+        and until <= now + policy.max_delay
+    }
     else => false
   }
 }
 
 // Whether the policy could allow another attempt at this time.
 pub spec fn Progress.allows_attempt(self, policy: Policy, now: Moment) -> Bool {
-  if @new_setback(now) is some(setback) { return not @should_give_up(setback, policy) }
+  if @new_setback(now) is some(setback) {
+    return not @should_give_up(setback, policy)
+      and @pause_end(policy, now) is some(end)
+      and end <= now
+  }
+
   @phase is :ready or (@phase is :resting(until) and until <= now)
 }
 
