@@ -355,6 +355,20 @@ pub fn Run.advance(edit self, now: Moment) -> List<Command<Action, Result>> {
 
 // Returns the result of the step with this name, if there's such a step and it has succeeded.
 pub fn Run.result_of(self, name: Str) -> Result? {
+  claim if result is some(given) {
+    any current in @steps {
+      current.planned.name == name
+        and current.forward.phase is :succeeded(value)
+        and identical(given, value)
+    }
+  }
+
+  claim if result is none {
+    (every current in @steps { current.planned.name != name }) or any current in @steps {
+      current.planned.name == name and not has_worked(current.forward)
+    }
+  }
+
   found = try @steps.first_where(other => other.planned.name == name)
   found.forward.value()
 }

@@ -243,6 +243,15 @@ spec fn Run.is_blocked_by(self, blocker: Blocker) -> Bool {
     and setback == blocker.setback
 }
 
+// The blocker lists every attempt at its action that's in doubt, and nothing else.
+spec fn Run.names_its_doubts(self, blocker: Blocker) -> Bool {
+  last = blocker.ticket
+  subject = @steps.get(last.step) else return false
+  doubts = attempts_of(subject, last.direction).in_doubt
+  blocker.in_doubt.size == doubts.size
+    and every i, attempt in doubts { blocker.in_doubt[i] == Ticket { ..last, attempt } }
+}
+
 // No step has been sent ahead of those that it follows. This isn't a claim on the type, since
 // loading a run would then have to compare every pair of steps.
 pub spec fn Run.has_kept_order(self) -> Bool {

@@ -100,6 +100,12 @@ pub fn Run.status(self) -> Status {
       }
   }
 
+  // Each names just the attempts that may yet have worked, so none is missed when they're settled
+  // by hand.
+  claim if result is :stuck(stuck) {
+    every blocker in stuck.blockers { @names_its_doubts(blocker) }
+  }
+
   // There's always one to deal with, unless the run has been told contradictory things.
   claim if result is :stuck(stuck) {
     (stuck.course is :halted) == is_contradicted(@steps)
@@ -130,7 +136,7 @@ fn Run.is_completed(self) -> Bool {
 }
 
 fn Run.blockers(self) -> List<Blocker> {
-  claim every blocker in result { @is_blocked_by(blocker) }
+  claim every blocker in result { @is_blocked_by(blocker) and @names_its_doubts(blocker) }
   claim every index in 0..@steps.size {
     every direction: Direction {
       if is_wanted(@steps, @cause, index, direction)
