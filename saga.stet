@@ -318,6 +318,7 @@ pub fn Run.advance(edit self, now: Moment) -> List<Command<Action, Result>> {
   // It's waited for as long as its own policy says, and has a ticket that's never been used.
   claim every command in result { is_just_sent(@steps, command, now) }
   claim every command in result { not (old self).is_sent(command.ticket) }
+  claim has_no_repeats(result)
 
   // No attempt is noted unless its command is returned. An action is only timed out, retried or
   // given up on when its own policy says so.

@@ -47,6 +47,7 @@ fn Run.send_wanted(edit self, now: Moment) -> List<Command<Action, Result>> {
     }
   }
 
+  claim has_no_repeats(result)
   claim @has_sent_all_due(now)
   claim @wakes_left() <= (old self).wakes_left()
   claim if not (old self).has_sent_all_due(now) { @wakes_left() < (old self).wakes_left() }
@@ -73,6 +74,7 @@ fn send_due<Action: Owned + Copy, Result: Owned + Copy>(
 ) -> List<Command<Action, Result>> {
   proved require every index in ready { index < steps.size }
   claim forgets_nothing(old steps, steps)
+  claim has_no_repeats(result)
   claim every command in result {
     command.ticket.direction == direction
       and ready.has(command.ticket.step)

@@ -134,6 +134,13 @@ spec fn has_command<Action: Owned, Result: Owned>(
   }
 }
 
+// No step has two of these commands.
+spec fn has_no_repeats<Action: Owned, Result: Owned>(commands: [Command<Action, Result>]) -> Bool {
+  every i, command in commands {
+    every j in 0..i { commands[j].ticket.step != command.ticket.step }
+  }
+}
+
 spec fn attempts_of<Action: Owned, Result: Owned>(
   subject: Step<Action, Result>,
   direction: Direction,
