@@ -3,6 +3,7 @@
 ## Open questions
 - **Can a point of no return be refused?** SPEC.md says that a run only goes forward once one "may have been passed". We take that to last while any attempt at it might have worked. If every attempt is reported to have had no effect, even late, it wasn't passed, and the run is undone. Otherwise a declined card could never release a booking.
 - **Should a point of no return wait for the branches beside it?** We start it as soon as the steps before it are done, as the plan says. So a failure in a branch beside it can leave the run stuck. To avoid that, put it after the parallel steps.
+- **Should a compensation wait for a retry that's still out?** Say that attempt 1 times out, attempt 2 is sent, and then attempt 1 succeeds. We stop waiting for attempt 2, so an abort compensates at once, and doesn't do so again if attempt 2 lands afterward. SPEC.md has compensations cope with that. Waiting for its deadline would make it rarer, but would add to what's saved.
 
 ## Rules that must always hold
 1. Nothing is left behind. A run only says that it's aborted once every step that may have completed, even one that timed out, has been compensated. If it can't get there, it says that it's stuck, and names them all.
@@ -14,7 +15,7 @@
 7. An abort is never forgotten. A run that wants to turn back keeps its first cause, and starts no step unless a point of no return succeeds.
 
 ## Other rules
-- An aborted run waits for a step that's in flight to answer or time out before it compensates that step, and doesn't retry it.
+- An aborted run waits for a step that's in flight to answer or time out before it compensates that step, and doesn't retry it. A success from any of its attempts ends that wait, and so does `reissue`.
 - A step whose attempts all failed or were refused isn't compensated. One that timed out is, even if its retry was refused.
 - A success counts from any attempt and at any time, and the first one's result is kept. It doesn't call off an abort that has begun, unless the step is a point of no return.
 - Only the attempt that's being waited for can end its step's retries. A refusal that comes after its timeout just rules out that attempt.

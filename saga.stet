@@ -32,7 +32,7 @@ pub data Command<Action: Owned, Result: Owned> {
   action: Action,
   deadline: Moment,
   // For a compensation, this is the result of the step to undo. It's none if that isn't known, and
-  // then the step may never have run, or may still be on its way.
+  // then the step may never have run. Either way, another attempt at it may still be on its way.
   step_result: Result?,
 }
 

@@ -82,6 +82,18 @@ test "a success that arrives after its compensation doesn't reopen the run" {
   expect driver.advance(11) == "" and driver.run.status() == :aborted
 }
 
+test "a late success ends the wait for its retry, so the compensation can overtake that" {
+  var driver = Driver(step("a", twice))
+  expect driver.advance(0) == "do a" and driver.advance(10) == "" and driver.advance(11) == "do a"
+  expect driver.run.abort() == :accepted
+  driver.run.report(driver.tickets("do a")[0], :succeeded(7))
+  expect driver.advance(12) == "undo a" and driver.sent[2].step_result == 7
+
+  driver.succeed("undo a")
+  driver.succeed("do a")
+  expect driver.advance(13) == "" and driver.run.status() == :aborted
+}
+
 test "a compensation in flight is waited for, even if its step turns out never to have run" {
   var driver = Driver(sequence([step("a"), step("b")]))
   driver.complete(["a"])
