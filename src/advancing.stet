@@ -110,6 +110,7 @@ fn send_due<Action: Owned + Copy, Result: Owned + Copy>(
 
   var commands = List<Command<Action, Result>>()
   for index in ready {
+    // A step only changes when its command is added.
     invariant every i, current in steps {
       identical(current, (old steps)[i]) or commands.any(command => command.ticket.step == i)
     }
