@@ -12,6 +12,9 @@ pub type Outcome<Result: Owned> =
   | refused
   // It may or may not take effect, as when a connection breaks. This is treated like a timeout.
   | unknown
+  // Neither it nor any earlier attempt at the same action had an effect or ever will, and there's
+  // no point in another. This is a refusal of each of them, and says nothing of later attempts.
+  | none_worked
 
 pub Outcome<Result: Owned + Shown> is Shown {
   fn text(self) -> Text {
@@ -20,6 +23,7 @@ pub Outcome<Result: Owned + Shown> is Shown {
       :failed => "failed"
       :refused => "refused"
       :unknown => "unknown"
+      :none_worked => "none worked"
     }
   }
 }
@@ -100,18 +104,21 @@ pub fn Progress.record(edit self, attempt: Size, take outcome: Outcome<Result>) 
 
   if @has_succeeded() { return }
 
+  first_covered = if outcome is :none_worked { 1 } else { attempt }
   setback: Setback = match take outcome {
     :succeeded(value) => {
       @phase = :succeeded(value)
       return
     }
     :failed => :failed
-    :refused => :refused
+    :refused | :none_worked => :refused
     :unknown => :unknown
   }
 
   if attempt == @sent and @is_in_flight() { @phase = :ended(setback) }
-  if setback is not :unknown { @in_doubt.retain(other => other != attempt) }
+  if setback is not :unknown {
+    @in_doubt.retain(other => other < first_covered or other > attempt)
+  }
 }
 
 // Times out an attempt that's overdue. After any setback, it schedules a retry or gives up.
@@ -226,7 +233,7 @@ pub spec fn Progress.took_in(
   @sent == before.sent and @setbacks == before.setbacks and match outcome {
     :succeeded(value) => @phase is :succeeded(kept) and identical(kept, value)
     :failed if is_awaited => @phase is :ended(:failed)
-    :refused if is_awaited => @phase is :ended(:refused)
+    :refused | :none_worked if is_awaited => @phase is :ended(:refused)
     :unknown if is_awaited => @phase is :ended(:unknown)
     else => identical(@phase, before.phase)
   }
@@ -265,5 +272,6 @@ pub spec fn Progress.has_heard(self, attempt: Int, outcome: Outcome<Result>) -> 
     :succeeded(_) => false
     :failed | :refused => not is_awaited and every other in @in_doubt { other != attempt }
     :unknown => not is_awaited
+    :none_worked => not is_awaited and every other in @in_doubt { other > attempt }
   }
 }

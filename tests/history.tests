@@ -27,6 +27,11 @@ fn History.sent(self, step: Int, direction: Direction) -> List<Ticket> {
   tickets.filter(ticket => ticket.step == step and ticket.direction == direction)
 }
 
+// Returns this ticket, and those that went out before it for the same step and direction.
+pub fn History.up_to(self, last: Ticket) -> List<Ticket> {
+  @sent(last.step, last.direction).filter(ticket => ticket.attempt <= last.attempt)
+}
+
 pub fn History.result(self, step: Int, direction: Direction) -> Int? {
   for report in @reports {
     is_match = report.ticket.step == step and report.ticket.direction == direction
@@ -175,6 +180,10 @@ pub fn History.add_report(edit self, report: Report) {
   @reports.push(report)
   setback: Setback = match report.outcome {
     :succeeded(_) => return
+    :none_worked => {
+      for ticket in @up_to(report.ticket) { @add_report(Report { ticket, outcome: :refused }) }
+      return
+    }
     :failed => :failed
     :refused => :refused
     :unknown => :unknown
