@@ -63,3 +63,23 @@ test "the first success is final, whichever attempt it's from" {
   progress.observe(two_attempts, at(99))
   expect progress.phase == :succeeded(7)
 }
+
+// Random runs seldom have more than two attempts in doubt, so this tries every mix of four.
+test "saying that none worked is the same as refusing each attempt up to that one" {
+  var progress = Progress<Int>.new()
+  for _ in 0..4 {
+    progress.abandon()
+    _ = progress.send(two_attempts, at(0))
+    if each<Outcome<Int>?>(none, :failed, :unknown) is some(outcome) {
+      progress.record(progress.sent, outcome)
+    }
+
+    progress.observe(two_attempts, at(0))
+  }
+
+  last = each(1..=4)
+  var one_by_one = copy progress
+  for attempt in 1..=last { one_by_one.record(attempt, :refused) }
+  progress.record(last, :none_worked)
+  expect progress == one_by_one
+}

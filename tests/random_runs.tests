@@ -107,14 +107,26 @@ fn World.answer_some_command(edit self) {
   @report(Report { ticket, outcome })
 }
 
+// Says that nothing up to some attempt worked, even if that attempt has already been answered.
+fn World.say_none_worked(edit self) {
+  ticket = @rng.choice(@history.commands.last_items(5))?.ticket else return
+  covered = @history.up_to(ticket)
+  is_lie =
+    @history.reports.any(other => covered.has(other.ticket) and other.outcome is :succeeded(_))
+  if is_lie and not @has_liars { return }
+
+  @report(Report { ticket, outcome: :none_worked })
+}
+
 fn World.take_random_turn(edit self) {
-  match @rng.below(60) {
+  match @rng.below(63) {
     0 => @abort()
     1 => @reissue()
     2 => @retry()
     3 => @now -= 3s
     4..=9 => @now += 1s * @rng.below(7)
     10..=29 => @advance()
+    30..=32 => @say_none_worked()
     else => @answer_some_command()
   }
 
