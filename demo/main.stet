@@ -40,7 +40,9 @@ fn perform(command: Command<Action, Text>) -> Outcome<Text> {
       :succeeded("{item}-42")
     }
     :cancel(item) => :succeeded("refund for {command.step_result else "any {item}"}")
-    :charge(card) => if card == "declined" { :refused } else { :succeeded("receipt-7") }
+    // The payment service declines the idempotency key, and not just this request. So its answer
+    // also covers an attempt that was lost, and bars one that's still on its way.
+    :charge(card) => if card == "declined" { :none_worked } else { :succeeded("receipt-7") }
     :send_itinerary => :succeeded("message-1")
   }
 }

@@ -1,4 +1,4 @@
-import server/scenarios { becomes_true, read_file, run_command, start_command }
+import server/scenarios { becomes_true, read_file, run_command, start_command, write_file }
 
 test "the trip is booked, though the hotel has to be asked twice" with scenarios {
   scenarios.run(main, autostart: false, () => {
@@ -25,10 +25,47 @@ test "a trip that's killed partway carries on, and a declined card cancels it" w
     expect ran.exit_code == 0
     expect ran.stdout.lines() == [
       `book("hotel"): succeeded with hotel-42`,
-      `charge("declined"): refused`,
+      `charge("declined"): none worked`,
       `cancel("hotel"): succeeded with refund for hotel-42`,
       `cancel("flight"): succeeded with refund for flight-42`,
       "The trip is aborted.",
     ]
+  })
+}
+
+// Both bookings have succeeded, and the first attempt to charge a declined card is in flight.
+fn paying_trip() -> Trip {
+  var trip = Trip.new(plan_trip("declined"))
+  for booking in trip.advance(Clock.now()) {
+    trip.report(booking.ticket, :succeeded("{booking.name}-42"))
+  }
+
+  expect trip.advance(Clock.now()).map(command => command.name) == ["payment"]
+  trip
+}
+
+fn expect_to_be_canceled(trip: Trip) {
+  write_file("trip.json", json.encode(trip))
+  ran = run_command("")
+  expect ran.exit_code == 0 and read_file("trip.json") is none
+  expect ran.stdout.lines() == [
+    `charge("declined"): none worked`,
+    `cancel("hotel"): succeeded with refund for hotel-42`,
+    `cancel("flight"): succeeded with refund for flight-42`,
+    "The trip is aborted.",
+  ]
+}
+
+test "a declined card cancels a trip whose payment was lost in a restart" with scenarios {
+  scenarios.run(main, autostart: false, () => expect_to_be_canceled(paying_trip()))
+}
+
+test "it also cancels a trip that a plain refusal has left stuck" with scenarios {
+  scenarios.run(main, autostart: false, () => {
+    var trip = paying_trip()
+    trip.reissue()
+    for command in trip.advance(Clock.now()) { trip.report(command.ticket, :refused) }
+    expect trip.advance(Clock.now()).is_empty() and trip.status() is :stuck(_)
+    expect_to_be_canceled(trip)
   })
 }
