@@ -16,9 +16,13 @@ inline fn apply(edit run: Run<Int, Int>, event: Event) {
   }
 }
 
-spec fn reports_failure(events: [Event], sent: Ticket) -> Bool {
-  any event in events {
-    event is :report(ticket, :failed | :refused) and ticket == sent
+// The event tells the run that this command had no effect. A report whose own ticket hasn't gone
+// out yet tells it nothing.
+spec fn reports_failure(event: Event, sent: Ticket, run: Run<Int, Int>) -> Bool {
+  match event {
+    :report(ticket, :failed | :refused) => ticket == sent
+    :report(ticket, :none_worked) => run.is_sent(ticket) and saga.is_up_to(sent, ticket)
+    else => false
   }
 }
 
@@ -52,19 +56,18 @@ pub fn leaves_nothing_behind(
   if sent.direction is :backward { return proof_only(true) }
 
   spec is_exempt = run.has_nothing_to_undo(sent.step)
+  spec var is_ruled_out = false
   for at, event in events {
-    invariant run.is_in_doubt(sent) or reports_failure(events[..at], sent)
+    invariant run.is_in_doubt(sent) or is_ruled_out
     invariant not run.is_compensated(sent.step) or reports_compensation(events[..at], sent.step)
 
+    spec is_ruled_out = is_ruled_out or reports_failure(event, sent, run)
     apply(edit run, event)
   }
 
   status = run.status()
   proof_only(
-    status is not :aborted
-      or is_exempt
-      or reports_failure(events, sent)
-      or reports_compensation(events, sent.step)
+    status is not :aborted or is_exempt or is_ruled_out or reports_compensation(events, sent.step)
   )
 }
 
@@ -81,14 +84,16 @@ pub fn never_turns_back(
 
   sent = run.advance(now).get(pick)?.ticket else return proof_only(true)
   spec is_final = run.is_point_of_no_return(sent.step)
-  for at, event in events {
-    invariant run.is_in_doubt(sent) or reports_failure(events[..at], sent)
+  spec var is_ruled_out = false
+  for event in events {
+    invariant run.is_in_doubt(sent) or is_ruled_out
 
+    spec is_ruled_out = is_ruled_out or reports_failure(event, sent, run)
     apply(edit run, event)
   }
 
   goes_forward = run.advance(later).all(command => command.ticket.direction is :forward)
-  proof_only(goes_forward or not is_final or reports_failure(events, sent))
+  proof_only(goes_forward or not is_final or is_ruled_out)
 }
 
 // After an abort that was accepted, no step's action is ever sent again. After one that was

@@ -146,10 +146,20 @@ pub fn Run.report(edit self, ticket: Ticket, take outcome: Outcome<Result>) fail
   }
 
   // An outcome says no more than it should: only a failure rules out an attempt, only a success
-  // completes an action, and neither affects any other.
+  // completes an action, and only `:none_worked` speaks for the attempts before its own.
   claim every other: Ticket {
-    is_ruled_out = other == ticket and old outcome is :failed | :refused
+    is_ruled_out = (other == ticket and old outcome is :failed | :refused)
+      or (is_up_to(other, ticket) and old outcome is :none_worked)
     if (old self).is_in_doubt(other) and not is_ruled_out { @is_in_doubt(other) }
+  }
+
+  // Whatever it says, it can't settle a later attempt, or an attempt at another action.
+  claim every other: Ticket {
+    if other.attempt > ticket.attempt
+        or other.step != ticket.step
+        or other.direction != ticket.direction {
+      @is_in_doubt(other) == (old self).is_in_doubt(other)
+    }
   }
 
   claim @steps.size == old @steps.size and every index, before in old @steps {

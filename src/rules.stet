@@ -205,6 +205,11 @@ spec fn only_waited<Action: Owned, Result: Owned>(
     and after.backward.only_waited(before.backward)
 }
 
+// The ticket is `last`, or an earlier attempt at the same action.
+pub spec fn is_up_to(ticket: Ticket, last: Ticket) -> Bool {
+  ticket.step == last.step and ticket.direction == last.direction and ticket.attempt <= last.attempt
+}
+
 pub spec fn Run.is_sent(self, ticket: Ticket) -> Bool {
   @steps.get(ticket.step) is some(sender)
     and 1 <= ticket.attempt <= attempts_of(sender, ticket.direction).sent
