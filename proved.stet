@@ -208,6 +208,30 @@ pub fn ignores_a_duplicate(
   run == before
 }
 
+// Saying that none worked does just what refusing that attempt and each one before it would do.
+pub fn refuses_each_attempt(edit run: Run<Int, Int>, ticket: Ticket) -> Bool {
+  claim result
+
+  var one_by_one = copy run
+  run.report(ticket, :none_worked) catch _ { return true }
+  for earlier in 0..ticket.attempt {
+    invariant one_by_one.took_in(old run, Ticket { ..ticket, attempt: earlier }, :none_worked)
+
+    proof rules_out_the_next((old run).doubts_about(ticket), earlier)
+    one_by_one.report(Ticket { ..ticket, attempt: earlier + 1 }, :refused) catch _ { return false }
+  }
+
+  run == one_by_one
+}
+
+// Ruling out the attempts up to one, and then the next, is ruling out those up to the next.
+proof fn rules_out_the_next(attempts: [Size], last: Int) {
+  claim attempts.filter(other => other > last).filter(other => other != last + 1)
+    == attempts.filter(other => other > last + 1)
+
+  if attempts.size > 0 { rules_out_the_next(attempts[..attempts.size - 1], last) }
+}
+
 // A run reads back from JSON as it was. The same is only tested for bytes, since the prover doesn't
 // know that of a Policy's durations.
 pub proof fn reads_back_from_json(run: Run<Int, Int>) {

@@ -174,16 +174,7 @@ pub fn Run.report(edit self, ticket: Ticket, take outcome: Outcome<Result>) fail
   }
 
   // It only ends the wait for its own attempt, and a success is kept with the result that it gave.
-  claim every index, before in old @steps {
-    every direction: Direction {
-      (was, after) = (attempts_of(before, direction), attempts_of(@steps[index], direction))
-      if succeeds and ticket.step == index and ticket.direction == direction {
-        after.took_in(was, ticket.attempt, old outcome)
-      } else {
-        identical(after, was)
-      }
-    }
-  }
+  claim if succeeds { @took_in(old self, ticket, old outcome) }
 
   if not @has_sent(ticket) { fail UnknownTicket { ticket } }
   @steps[ticket.step].progress(ticket.direction).record(ticket.attempt, outcome)

@@ -230,7 +230,13 @@ pub spec fn Progress.took_in(
 ) -> Bool {
   if before.phase is :succeeded(_) { return identical(self, before) }
   is_awaited = attempt == before.sent and before.phase is :awaiting(_)
-  @sent == before.sent and @setbacks == before.setbacks and match outcome {
+  doubts = match outcome {
+    :failed | :refused => before.in_doubt.filter(other => other != attempt)
+    :none_worked => before.in_doubt.filter(other => other > attempt)
+    :succeeded(_) | :unknown => before.in_doubt
+  }
+
+  @sent == before.sent and @setbacks == before.setbacks and @in_doubt == doubts and match outcome {
     :succeeded(value) => @phase is :succeeded(kept) and identical(kept, value)
     :failed if is_awaited => @phase is :ended(:failed)
     :refused | :none_worked if is_awaited => @phase is :ended(:refused)

@@ -220,6 +220,33 @@ pub spec fn Run.has_heard(self, ticket: Ticket, outcome: Outcome<Result>) -> Boo
     and attempts_of(@steps[ticket.step], ticket.direction).has_heard(ticket.attempt, outcome)
 }
 
+// Whether this is `before`, once the ticket's action has been told this outcome, and no other has.
+pub spec fn Run.took_in(
+  self,
+  before: Run<Action, Result>,
+  ticket: Ticket,
+  outcome: Outcome<Result>,
+) -> Bool {
+  @cause == before.cause
+    and @steps.size == before.steps.size
+    and every index, subject in before.steps {
+      identical(@steps[index].planned, subject.planned) and every direction: Direction {
+        (was, after) = (attempts_of(subject, direction), attempts_of(@steps[index], direction))
+        if ticket.step == index and ticket.direction == direction {
+          after.took_in(was, ticket.attempt, outcome)
+        } else {
+          identical(after, was)
+        }
+      }
+    }
+}
+
+// Returns the attempts at this ticket's action that are in doubt.
+pub spec fn Run.doubts_about(self, ticket: Ticket) -> [Size] {
+  sender = @steps.get(ticket.step) else return []
+  attempts_of(sender, ticket.direction).in_doubt
+}
+
 pub spec fn Run.is_in_doubt(self, ticket: Ticket) -> Bool {
   @steps.get(ticket.step) is some(sender)
     and attempts_of(sender, ticket.direction).in_doubt.has(ticket.attempt)
