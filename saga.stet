@@ -221,13 +221,12 @@ pub fn Run.retry(edit self) {
     }
   }
 
-  course = @course()
-  ready = @ready_steps(course)
-  for at, index in ready {
+  turns = @turns()
+  for at, turn in turns {
     invariant every i, before in old @steps {
       every direction: Direction {
         (was, after) = (attempts_of(before, direction), attempts_of(@steps[i], direction))
-        if direction == course.direction and ready[..at].has(i) and was.phase is :given_up(_) {
+        if turns[..at].has(Turn { step: i, direction }) and was.phase is :given_up(_) {
           after.starts_over(was)
         } else {
           identical(after, was)
@@ -235,7 +234,7 @@ pub fn Run.retry(edit self) {
       }
     }
 
-    @steps[index].progress(course.direction).revive()
+    @steps[turn.step].progress(turn.direction).revive()
   }
 }
 

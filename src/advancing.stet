@@ -53,9 +53,8 @@ fn Run.send_wanted(edit self, now: Moment) -> List<Command<Action, Result>> {
   claim if not (old self).has_sent_all_due(now) { @wakes_left() < (old self).wakes_left() }
   claim if (old self).has_sent_all_due(now) { result.is_empty() and identical(self, old self) }
 
-  course = @course()
-  ready = @ready_steps(course)
-  commands = send_due(edit @steps, ready, course.direction, now)
+  turns = @turns()
+  commands = send_due(edit @steps, turns, now)
   prove every i in 0..@steps.size {
     every direction: Direction {
       if is_wanted(@steps, @cause, i, direction) { is_wanted(old @steps, @cause, i, direction) }
@@ -68,30 +67,33 @@ fn Run.send_wanted(edit self, now: Moment) -> List<Command<Action, Result>> {
 
 fn send_due<Action: Owned + Copy, Result: Owned + Copy>(
   edit steps: [Step<Action, Result>],
-  ready: [Size],
-  direction: Direction,
+  turns: [Turn],
   now: Moment,
 ) -> List<Command<Action, Result>> {
-  proved require every index in ready { index < steps.size }
+  proved require every turn in turns { turn.step < steps.size }
+  proved require every turn in turns {
+    every other in turns { other.step != turn.step or other.direction == turn.direction }
+  }
+
   claim forgets_nothing(old steps, steps)
   claim has_no_repeats(result)
   claim every command in result {
-    command.ticket.direction == direction
-      and ready.has(command.ticket.step)
+    Ticket { step, direction, attempt } = command.ticket
+    turns.has(Turn { step, direction })
       and is_on_record(steps, command)
       and is_just_sent(steps, command, now)
-      and command.ticket.attempt > attempts_of((old steps)[command.ticket.step], direction).sent
+      and attempt > attempts_of((old steps)[step], direction).sent
   }
 
-  claim every index in ready {
-    if has_rested(attempts_of((old steps)[index], direction), now) {
-      result.any(command => command.ticket.step == index)
+  claim every turn in turns {
+    if has_rested(attempts_of((old steps)[turn.step], turn.direction), now) {
+      has_command(result, turn.step, turn.direction)
     }
   }
 
   claim every i, current in steps {
     current.backward.sent == (old steps)[i].backward.sent
-      or (direction is :backward and current.planned.undo is :by(_, _))
+      or (turns.has(Turn { step: i, direction: :backward }) and current.planned.undo is :by(_, _))
   }
 
   claim every index, before in old steps {
@@ -109,15 +111,15 @@ fn send_due<Action: Owned + Copy, Result: Owned + Copy>(
   }
 
   var commands = List<Command<Action, Result>>()
-  for index in ready {
+  for turn in turns {
     // A step only changes when its command is added.
     invariant every i, current in steps {
       identical(current, (old steps)[i]) or commands.any(command => command.ticket.step == i)
     }
 
-    edit current = steps[index]
-    if current.progress(direction).is_due(now) {
-      commands.push(current.send(index, direction, now))
+    edit current = steps[turn.step]
+    if current.progress(turn.direction).is_due(now) {
+      commands.push(current.send(turn.step, turn.direction, now))
     }
   }
 

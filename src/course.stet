@@ -29,33 +29,37 @@ fn Run.is_past_return(self) -> Bool {
   @steps.any(other => other.planned.undo is :impossible and other.forward.has_succeeded())
 }
 
-// Returns the steps whose turn it is, including any that are between attempts or have given up.
-fn Run.ready_steps(self, course: Course) -> List<Size> {
-  proved require course == @course()
-  claim every index in result { index < @steps.size }
-  claim every index in 0..@steps.size {
+// A step's action or its compensation.
+data Turn { step: Size, direction: Direction }
+
+// Returns the actions whose turn it is, including any that are between attempts or have given up.
+fn Run.turns(self) -> List<Turn> {
+  claim every turn in result { is_wanted(@steps, @cause, turn.step, turn.direction) }
+  claim every step in 0..@steps.size {
     every direction: Direction {
-      is_wanted(@steps, @cause, index, direction)
-        == (direction == course.direction and result.has(index))
+      if is_wanted(@steps, @cause, step, direction) { result.has(Turn { step, direction }) }
     }
   }
 
-  match course {
+  match @course() {
     :forward => ready_to_do(@steps)
-    :undecided => ready_to_do(@steps).filter(index => @steps[index].may_forbid_return())
+    :undecided => ready_to_do(@steps).filter(turn => @steps[turn.step].may_forbid_return())
     :backward => ready_to_undo(@steps)
     :halted => []
   }
 }
 
 // Returns the steps that haven't succeeded, but follow only steps that have.
-fn ready_to_do<Action: Owned, Result: Owned>(steps: [Step<Action, Result>]) -> List<Size> {
-  claim every index in result { index < steps.size and is_next_to_do(steps, index) }
-  claim every index in 0..steps.size {
-    if is_next_to_do(steps, index) { result.has(index) }
+fn ready_to_do<Action: Owned, Result: Owned>(steps: [Step<Action, Result>]) -> List<Turn> {
+  claim every turn in result {
+    turn.direction is :forward and is_next_to_do(steps, turn.step)
   }
 
-  var ready = List<Size>(), lowest_unfinished = Int.max_value()
+  claim every step in 0..steps.size {
+    if is_next_to_do(steps, step) { result.has(Turn { step, direction: :forward }) }
+  }
+
+  var ready = List<Turn>(), lowest_unfinished = Int.max_value()
   for index, current in steps {
     invariant every i in 0..index {
       has_worked(steps[i].forward) or steps[i].planned.rank >= lowest_unfinished
@@ -66,7 +70,7 @@ fn ready_to_do<Action: Owned, Result: Owned>(steps: [Step<Action, Result>]) -> L
     }
 
     if not current.forward.has_succeeded() and current.planned.rank <= lowest_unfinished {
-      ready.push(index)
+      ready.push(Turn { step: index, direction: :forward })
       lowest_unfinished = current.planned.rank
     }
   }
@@ -76,13 +80,16 @@ fn ready_to_do<Action: Owned, Result: Owned>(steps: [Step<Action, Result>]) -> L
 
 // Returns the steps that need compensating, and are followed only by steps that have been unwound.
 // One that's in flight is first given until its deadline, so that its compensation seldom races it.
-fn ready_to_undo<Action: Owned, Result: Owned>(steps: [Step<Action, Result>]) -> List<Size> {
-  claim every index in result { index < steps.size and is_next_to_undo(steps, index) }
-  claim every index in 0..steps.size {
-    if is_next_to_undo(steps, index) { result.has(index) }
+fn ready_to_undo<Action: Owned, Result: Owned>(steps: [Step<Action, Result>]) -> List<Turn> {
+  claim every turn in result {
+    turn.direction is :backward and is_next_to_undo(steps, turn.step)
   }
 
-  var ready = List<Size>(), highest_remaining = Int.min_value()
+  claim every step in 0..steps.size {
+    if is_next_to_undo(steps, step) { result.has(Turn { step, direction: :backward }) }
+  }
+
+  var ready = List<Turn>(), highest_remaining = Int.min_value()
   for index, current in reverse steps {
     invariant every i in index..steps.size {
       not holds_up_undo(steps[i]) or steps[i].planned.rank <= highest_remaining
@@ -93,7 +100,7 @@ fn ready_to_undo<Action: Owned, Result: Owned>(steps: [Step<Action, Result>]) ->
     }
 
     if not current.is_unwound() and current.planned.rank >= highest_remaining {
-      if not current.is_in_flight() { ready.push(index) }
+      if not current.is_in_flight() { ready.push(Turn { step: index, direction: :backward }) }
       highest_remaining = current.planned.rank
     }
   }

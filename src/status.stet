@@ -146,9 +146,8 @@ fn Run.blockers(self) -> List<Blocker> {
     }
   }
 
-  course = @course()
-  direction = course.direction
-  @ready_steps(course).sorted().filter_map(index => {
+  @turns().sorted_by(turn => turn.step).filter_map(turn => {
+    Turn { step: index, direction } = turn
     wanted = @steps[index].progress(direction)
     :given_up(setback) = wanted.phase else return none
     in_doubt = wanted.in_doubt.map(attempt => Ticket { step: index, direction, attempt })
@@ -195,15 +194,16 @@ pub fn Run.wake_at(self, now: Moment) -> Moment? {
     earliest = earlier(earliest, current.backward.wake_at(is_wanted: false, now))
   }
 
-  course = @course()
-  ready = @ready_steps(course)
+  turns = @turns()
 
   spec in_flight = earliest
-  for at, index in ready {
+  for at, turn in turns {
     invariant is_no_later(earliest, in_flight)
-    invariant every i in ready[..at] { is_no_later(earliest, @due_at(i, course.direction, now)) }
+    invariant every seen in turns[..at] {
+      is_no_later(earliest, @due_at(seen.step, seen.direction, now))
+    }
 
-    wanted = @steps[index].progress(course.direction)
+    wanted = @steps[turn.step].progress(turn.direction)
     earliest = earlier(earliest, wanted.wake_at(is_wanted: true, now))
   }
 
