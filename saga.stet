@@ -7,7 +7,7 @@ pub module
 
 must only panic explicitly
 
-part src/plan, src/step, src/course, src/advancing, src/status
+part src/plan, src/step, src/choices, src/course, src/advancing, src/status
 part src/rules, src/waking_rules, src/lemmas
 
 import bytes { Bytes }
@@ -76,12 +76,22 @@ UnknownTicket is Shown {
 pub type Run<Action: Owned + Copy, Result: Owned + Copy> {
   steps: List<Step<Action, Result>>,
   pub readonly cause: Cause? = none,
+  // These are in the plan's order of them, so each is listed after those inside it.
+  alternatives: List<Alternative> = [],
 }
-  claim every current in @steps {
-    if current.backward.sent > 0 { @cause is not none and current.planned.undo is :by(_, _) }
+  claim every other in @alternatives {
+    other.span.start <= other.span.end <= other.span.choice_end <= @steps.size
   }
-  claim every current in @steps {
-    if current.forward.phase is :given_up(_) { @cause is not none }
+  claim every index, current in @steps {
+    if current.backward.sent > 0 {
+      current.planned.undo is :by(_, _) and (@cause is not none or is_dropped(@alternatives, index))
+    }
+  }
+  claim every index, current in @steps {
+    if current.forward.phase is :given_up(_) {
+      @cause is not none
+        or any other in @alternatives { is_inside(other.span, index) and other.fate is not :kept }
+    }
   }
   claim every pub method except [report] { forgets_nothing(old @steps, @steps) }
   // A run that wants to turn back goes on wanting to, for the same reason.
@@ -93,7 +103,7 @@ pub type Run<Action: Owned + Copy, Result: Owned + Copy> {
   // No outcome or abort can put off a run's end.
   claim every pub method except [retry, reissue] { @wakes_left() <= (old self).wakes_left() }
 
-pub Run<Action: Owned + Copy + Json, Result: Owned + Copy + Json> is Json
+pub Run<Action: Owned + Copy + Json, Result: Owned + Copy + Json> is Json { omits_defaults = true }
 pub Run<Action: Owned + Copy + Bytes<For>, Result: Owned + Copy + Bytes<For>> is Bytes
 Run is Equal
 
@@ -124,13 +134,14 @@ pub fn Run.new(take plan: Plan<Action>) -> Run<Action, Result> fails DuplicateNa
     }
   }
 
+  alternatives = plan.alternatives.map(span => Alternative { span, fate: :kept })
   var names = Set<Text>(), steps = List<Step<Action, Result>>()
   for planned in take plan.steps {
     if not names.add(planned.name) { fail DuplicateName { name: planned.name } }
     steps.push(Step { planned, forward: Progress.new(), backward: Progress.new() })
   }
 
-  Run { steps }
+  Run { steps, alternatives }
 }
 
 // Notes what came of a command. Outcomes may arrive late, in any order and more than once.

@@ -14,10 +14,12 @@ fn Run.observe(edit self, now: Moment) {
     identical(self, old self)
   }
 
-  for edit current in @steps {
+  for index, edit current in @steps {
+    had_given_up = current.forward.phase is :given_up(_)
     current.observe(now)
-    if @cause is none and current.forward.phase is :given_up(setback) {
-      @cause = :gave_up(current.planned.name, setback)
+    if not had_given_up and current.forward.phase is :given_up(setback) {
+      has_fallback = give_up_around(edit @alternatives, GivenUp { step: index, setback })
+      if @cause is none and not has_fallback { @cause = :gave_up(current.planned.name, setback) }
     }
   }
 

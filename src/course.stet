@@ -19,8 +19,17 @@ fn Run.course(self) -> Course {
     return if @cause is none { :forward } else { :backward }
   }
 
-  if @steps.any(other => other.backward.sent > 0) { return :halted }
+  if @has_turned_back(@standings()) { return :halted }
   if @cause is none or @is_past_return() { :forward } else { :undecided }
+}
+
+// Whether a compensation has been sent, other than to unwind a dropped alternative.
+fn Run.has_turned_back(self, standings: [Standing]) -> Bool {
+  for index, current in @steps {
+    if current.backward.sent > 0 and standings[index] is not :dropped { return true }
+  }
+
+  false
 }
 
 fn Run.may_be_past_return(self) -> Bool { @steps.any(other => other.may_forbid_return()) }
@@ -41,36 +50,26 @@ fn Run.turns(self) -> List<Turn> {
     }
   }
 
-  match @course() {
-    :forward => ready_to_do(@steps)
-    :undecided => ready_to_do(@steps).filter(turn => @steps[turn.step].may_forbid_return())
-    :backward => ready_to_undo(@steps)
-    :halted => []
+  var turns = match @course() {
+    :forward => @ready_to_do()
+    :undecided => @ready_to_do().filter(turn => @steps[turn.step].may_forbid_return())
+    :backward => ready_to_undo(@steps, 0, @steps.size)
+    :halted => return []
   }
+
+  turns.append(@ready_to_unwind())
+  turns
 }
 
-// Returns the steps that haven't succeeded, but follow only steps that have.
-fn ready_to_do<Action: Owned, Result: Owned>(steps: [Step<Action, Result>]) -> List<Turn> {
-  claim every turn in result {
-    turn.direction is :forward and is_next_to_do(steps, turn.step)
-  }
-
-  claim every step in 0..steps.size {
-    if is_next_to_do(steps, step) { result.has(Turn { step, direction: :forward }) }
-  }
-
+// Returns the chosen steps that haven't succeeded, but follow only chosen steps that have, and
+// dropped ones that are unwound.
+fn Run.ready_to_do(self) -> List<Turn> {
+  standings = @standings()
   var ready = List<Turn>(), lowest_unfinished = Int.max_value()
-  for index, current in steps {
-    invariant every i in 0..index {
-      has_worked(steps[i].forward) or steps[i].planned.rank >= lowest_unfinished
-    }
-
-    invariant lowest_unfinished == Int.max_value() or any i in 0..index {
-      not has_worked(steps[i].forward) and steps[i].planned.rank == lowest_unfinished
-    }
-
-    if not current.forward.has_succeeded() and current.planned.rank <= lowest_unfinished {
-      ready.push(Turn { step: index, direction: :forward })
+  for index, current in @steps {
+    standing = standings[index]
+    if not current.is_settled(standing) and current.planned.rank <= lowest_unfinished {
+      if standing is :chosen { ready.push(Turn { step: index, direction: :forward }) }
       lowest_unfinished = current.planned.rank
     }
   }
@@ -78,27 +77,39 @@ fn ready_to_do<Action: Owned, Result: Owned>(steps: [Step<Action, Result>]) -> L
   ready
 }
 
-// Returns the steps that need compensating, and are followed only by steps that have been unwound.
-// One that's in flight is first given until its deadline, so that its compensation seldom races it.
-fn ready_to_undo<Action: Owned, Result: Owned>(steps: [Step<Action, Result>]) -> List<Turn> {
-  claim every turn in result {
-    turn.direction is :backward and is_next_to_undo(steps, turn.step)
+// Returns the steps that are ready to undo as far as some dropped alternative is concerned. A step
+// that's in several may be listed for each.
+fn Run.ready_to_unwind(self) -> List<Turn> {
+  if not @alternatives.any(other => other.is_dropped()) { return [] }
+
+  // Skipping the unwound steps saves looking at them again for each alternative around them.
+  var next_to_unwind = List.filled(@steps.size + 1, Size(@steps.size))
+  for index, current in reverse @steps {
+    next_to_unwind[index] = if current.is_unwound() { next_to_unwind[index + 1] } else { index }
   }
 
-  claim every step in 0..steps.size {
-    if is_next_to_undo(steps, step) { result.has(Turn { step, direction: :backward }) }
+  var ready = List<Turn>()
+  for other in @alternatives {
+    first = next_to_unwind[other.span.start]
+    if other.is_dropped() and first < other.span.end {
+      ready.append(ready_to_undo(@steps, first, other.span.end))
+    }
   }
 
+  ready
+}
+
+// Returns the steps in `start..end` that need compensating, and are followed there only by steps
+// that have been unwound. One that's in flight is first given until its deadline, so that its
+// compensation seldom races it.
+fn ready_to_undo<Action: Owned, Result: Owned>(
+  steps: [Step<Action, Result>],
+  start: Size,
+  end: Size,
+) -> List<Turn> {
   var ready = List<Turn>(), highest_remaining = Int.min_value()
-  for index, current in reverse steps {
-    invariant every i in index..steps.size {
-      not holds_up_undo(steps[i]) or steps[i].planned.rank <= highest_remaining
-    }
-
-    invariant highest_remaining == Int.min_value() or any i in index..steps.size {
-      holds_up_undo(steps[i]) and steps[i].planned.rank == highest_remaining
-    }
-
+  for index in reverse start..end {
+    current = steps[index]
     if not current.is_unwound() and current.planned.rank >= highest_remaining {
       if not current.is_in_flight() { ready.push(Turn { step: index, direction: :backward }) }
       highest_remaining = current.planned.rank

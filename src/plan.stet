@@ -11,10 +11,22 @@ data PlannedStep<Action: Owned> {
   rank: Int,
 }
 
+// Where an alternative is in a plan. Its steps are those in `start..end`, and the later
+// alternatives of its choice have those in `end..choice_end`.
+data Span { start: Size, end: Size, choice_end: Size }
+
+fn Span.holds(self, index: Int) -> Bool { @start <= index < @end }
+
 // A plan is a flat list, however deeply it's nested. The steps are listed as they were written, and
 // ranked as if the branches of each parallel group had been written in the opposite order. So one
-// step follows another exactly when it has both a later place and a higher rank.
-pub type Plan<Action: Owned> { steps: List<PlannedStep<Action>> = [], lowest_rank: Int = 0 }
+// step follows another exactly when it has both a later place and a higher rank. A choice's
+// alternatives are ranked as a sequence.
+pub type Plan<Action: Owned> {
+  steps: List<PlannedStep<Action>> = [],
+  lowest_rank: Int = 0,
+  // The alternatives that aren't the last of their choice. Each is listed after those inside it.
+  alternatives: List<Span> = [],
+}
   claim every planned in @steps { @lowest_rank <= planned.rank < @lowest_rank + @steps.size }
   claim -@steps.size <= @lowest_rank <= 0
 
@@ -91,6 +103,25 @@ pub fn parallel<Action: Owned>(take branches: List<Plan<Action>>) -> Plan<Action
   whole
 }
 
+// These are tried one at a time, until one has wholly succeeded. Giving up on a step of any but the
+// last drops that alternative, and the next starts once it has been unwound.
+pub fn choice<Action: Owned>(take alternatives: List<Plan<Action>>) -> Plan<Action> {
+  sizes = alternatives.map(alternative => alternative.steps.size)
+  var whole = sequence(alternatives), start = 0
+  for at in 1..sizes.size {
+    end = start + sizes[at - 1]
+    whole.alternatives.push(Span { start, end, choice_end: whole.steps.size })
+    start = end
+  }
+
+  whole
+}
+
+// A plan that the run can do without. If that's dropped, the run unwinds it and carries on.
+pub fn optional<Action: Owned>(take plan: Plan<Action>) -> Plan<Action> {
+  choice([plan, Plan<Action> {}])
+}
+
 fn single_step<Action: Owned>(
   name: Str,
   take action: Action,
@@ -106,6 +137,7 @@ fn Plan.add_after(edit self, take other: Plan<Action>) {
     every j in old @steps.size..@steps.size { @steps[i].rank < @steps[j].rank }
   }
 
+  @alternatives.append(moved_by(other.alternatives, @steps.size))
   @steps.append(other.ranked_from(@lowest_rank + @steps.size))
 }
 
@@ -115,6 +147,7 @@ fn Plan.add_beside(edit self, take other: Plan<Action>) {
     every j in old @steps.size..@steps.size { @steps[i].rank > @steps[j].rank }
   }
 
+  @alternatives.append(moved_by(other.alternatives, @steps.size))
   @lowest_rank -= other.steps.size
   @steps.append(other.ranked_from(@lowest_rank))
 }
@@ -124,6 +157,14 @@ inline fn Plan.ranked_from(take self, lowest_rank: Int) -> List<PlannedStep<Acti
   var steps = take @steps
   for edit planned in steps { planned.rank += shift }
   steps
+}
+
+inline fn moved_by(spans: [Span], places: Size) -> List<Span> {
+  spans.map(span => Span {
+    start: span.start + places,
+    end: span.end + places,
+    choice_end: span.choice_end + places,
+  })
 }
 
 // Whether `whole` is the steps of `first` and then those of `second`, each in the order that it

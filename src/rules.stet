@@ -38,6 +38,13 @@ spec fn follows<Action: Owned, Result: Owned>(
   0 <= earlier < later < steps.size and steps[earlier].planned.rank < steps[later].planned.rank
 }
 
+spec fn is_inside(span: Span, index: Int) -> Bool { span.start <= index and index < span.end }
+
+// The step is in an alternative that has been dropped.
+spec fn is_dropped(alternatives: [Alternative], index: Int) -> Bool {
+  any other in alternatives { is_inside(other.span, index) and other.fate is :dropped(_) }
+}
+
 spec fn is_next_to_do<Action: Owned, Result: Owned>(
   steps: [Step<Action, Result>],
   index: Int,

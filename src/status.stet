@@ -4,7 +4,7 @@ part of saga
 pub type Status =
   | running
   | compensating
-  // Every step has succeeded.
+  // Every choice is done, every other step has succeeded, and every dropped alternative is unwound.
   | completed
   // Every step that may have completed has been compensated.
   | aborted
@@ -16,10 +16,11 @@ pub data Stuck {
   // The actions that were given up on, which hold up the rest. A halted run has none.
   blockers: List<Blocker>,
   // What's left if the run goes forward: the steps that haven't succeeded, or have been sent a
-  // compensation. It's empty if the course is backward.
+  // compensation. Of a choice, it has only the first alternative that isn't dropped. It's empty if
+  // the course is backward.
   to_do: List<Text>,
   // What's left if it goes backward: the steps that may have completed, and haven't been
-  // compensated. It's empty if the course is forward.
+  // compensated. If the course is forward, it has only those of dropped alternatives.
   to_undo: List<Text>,
 }
 
@@ -126,13 +127,25 @@ pub fn Run.status(self) -> Status {
     or not @has_kept_order()
     or any index in 0..@steps.size { is_wanted(@steps, @cause, index, course.direction) }
 
-  to_do = names_where(@steps, other => course is not :backward and not other.is_done())
-  to_undo = names_where(@steps, other => course is not :forward and other.is_in_effect())
+  standings = @standings()
+  to_do = names_where(@steps, (index, other) => {
+    course is not :backward and standings[index] is :chosen and not other.is_done()
+  })
+
+  to_undo = names_where(@steps, (index, other) => {
+    (course is not :forward or standings[index] is :dropped) and other.is_in_effect()
+  })
+
   :stuck(Stuck { course, blockers: @blockers(), to_do, to_undo })
 }
 
 fn Run.is_completed(self) -> Bool {
-  @course() is :forward and @steps.all(other => other.is_done())
+  standings = @standings()
+  for index, current in @steps {
+    if not current.is_settled(standings[index]) { return false }
+  }
+
+  @course() is :forward and not @is_busy()
 }
 
 fn Run.blockers(self) -> List<Blocker> {
@@ -146,7 +159,9 @@ fn Run.blockers(self) -> List<Blocker> {
     }
   }
 
-  @turns().sorted_by(turn => turn.step).filter_map(turn => {
+  var turns = @turns().sorted_by(turn => turn.step)
+  turns.dedup()
+  turns.filter_map(turn => {
     Turn { step: index, direction } = turn
     wanted = @steps[index].progress(direction)
     :given_up(setback) = wanted.phase else return none
@@ -158,9 +173,14 @@ fn Run.blockers(self) -> List<Blocker> {
 
 fn names_where<Action: Owned, Result: Owned>(
   steps: [Step<Action, Result>],
-  matches: fn(Step<Action, Result>) -> Bool,
+  matches: fn(Size, Step<Action, Result>) -> Bool,
 ) -> List<Text> {
-  steps.filter_map(other => if matches(other) { other.planned.name } else { none })
+  var names = List<Text>()
+  for index, current in steps {
+    if matches(index, current) { names.push(current.planned.name) }
+  }
+
+  names
 }
 
 // Returns when to call `advance` if no outcome arrives first, which is `now` if it's already due.

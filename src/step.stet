@@ -32,6 +32,15 @@ fn Step.is_in_flight(self) -> Bool { @forward.is_in_flight() or @backward.is_in_
 // Whether the steps before this one can be undone, as far as it's concerned.
 fn Step.is_unwound(self) -> Bool { not @is_in_effect() and not @is_in_flight() }
 
+// Whether the steps after this one can be done, as far as it's concerned.
+fn Step.is_settled(self, standing: Standing) -> Bool {
+  match standing {
+    :chosen => @forward.has_succeeded()
+    :in_reserve => true
+    :dropped => @is_unwound()
+  }
+}
+
 fn Step.observe(edit self, now: Moment) {
   @forward.observe(@planned.policy, now)
   if @planned.undo is :by(_, policy) { @backward.observe(policy, now) }

@@ -15,12 +15,13 @@ pub fn no_return(name: Str, policy: Policy = once) -> Plan<Text> {
   saga.point_of_no_return(name, Text("do {name}"), policy)
 }
 
-pub data Driver { run: Run<Text, Int>, sent: List<Command<Text, Int>> = [] }
+pub data Driver { run: Run<Text, Int>, sent: List<Command<Text, Int>> = [], seconds: u16 = 0 }
 
 pub fn Driver.new(take plan: Plan<Text>) -> Driver { Driver { run: Run.new(plan) } }
 
 // Advances to this many seconds, and lists the actions that came back.
 pub fn Driver.advance(edit self, seconds: u16) -> Text {
+  @seconds = seconds
   commands = @run.advance(at(seconds))
   @sent.extend(commands)
   commands.map(command => command.action).join(", ")
@@ -35,6 +36,12 @@ pub fn Driver.tickets(self, action: Str) -> List<Ticket> {
 pub fn Driver.answer(edit self, action: Str, outcome: Outcome<Int>) {
   ticket = @tickets(action).last() else panic("that action hasn't been sent")
   @run.report(ticket, outcome)
+}
+
+// Reports an outcome, and advances with no time passing.
+pub fn Driver.after(edit self, action: Str, outcome: Outcome<Int>) -> Text {
+  @answer(action, outcome)
+  @advance(@seconds)
 }
 
 pub fn Driver.succeed(edit self, action: Str) { @answer(action, :succeeded(0)) }
