@@ -93,6 +93,7 @@ pub type Run<Action: Owned + Copy, Result: Owned + Copy> {
         or any other in @alternatives { is_inside(other.span, index) and other.fate is not :kept }
     }
   }
+  claim every other in @alternatives { other.fate is not :dropped(_, true) or @cause is not none }
   claim every pub method except [report] { forgets_nothing(old @steps, @steps) }
   // A run that wants to turn back goes on wanting to, for the same reason.
   claim every pub method { old @cause is none or @cause == old @cause }
@@ -348,6 +349,7 @@ pub fn Run.advance(edit self, now: Moment) -> List<Command<Action, Result>> {
   prove @is_due(now) == (@has_new_setback(now) or not @has_sent_all_due(now))
 
   @observe(now)
+  @make_drops()
   prove every i in 0..@steps.size {
     if is_next_to_do(old @steps, i) { is_next_to_do(@steps, i) }
   }

@@ -18,7 +18,7 @@ fn Run.observe(edit self, now: Moment) {
     had_given_up = current.forward.phase is :given_up(_)
     current.observe(now)
     if not had_given_up and current.forward.phase is :given_up(setback) {
-      has_fallback = give_up_around(edit @alternatives, GivenUp { step: index, setback })
+      has_fallback = doom_around(edit @alternatives, GivenUp { step: index, setback })
       if @cause is none and not has_fallback { @cause = :gave_up(current.planned.name, setback) }
     }
   }

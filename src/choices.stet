@@ -4,7 +4,13 @@ part of saga
 // An alternative that isn't the last of its choice, and so can be dropped.
 data Alternative { span: Span, fate: Fate }
 
-type Fate = kept | dropped(by: GivenUp)
+type Fate =
+  | kept
+  // A step of it has been given up on. It's dropped once no point of no return in it may have
+  // worked.
+  | doomed(by: GivenUp)
+  // The flag says that the run had turned back first, which the alternative's steps no longer show.
+  | dropped(by: GivenUp, after_turning_back: Bool)
 
 data GivenUp { step: Size, setback: Setback }
 
@@ -12,14 +18,45 @@ data GivenUp { step: Size, setback: Setback }
 type Standing =
   // The run needs it, as it does any step that's in no choice.
   | chosen
+  // The same, but an alternative around it is to be dropped unless a point of no return succeeds.
+  | on_hold
   // It's only needed if an earlier alternative is dropped.
   | in_reserve
   | dropped
 
-fn Alternative.is_dropped(self) -> Bool { @fate is :dropped(_) }
+fn Alternative.is_dropped(self) -> Bool { @fate is :dropped(_, _) }
+
+fn Run.should_drop(self, alternative: Alternative) -> Bool {
+  Span { start, end, .. } = alternative.span
+  alternative.fate is :doomed(_) and not @steps[start..end].any(other => other.may_forbid_return())
+}
+
+fn Run.is_on_hold(self, alternative: Alternative) -> Bool {
+  Span { start, end, .. } = alternative.span
+  alternative.fate is :doomed(_) and not @steps[start..end].any(other => other.forbids_return())
+}
+
+fn Run.has_drops_due(self) -> Bool { @alternatives.any(other => @should_drop(other)) }
+
+fn Run.make_drops(edit self) {
+  if not @has_drops_due() { return }
+
+  after_turning_back = @has_turned_back(@standings())
+  @alternatives = @alternatives.map(other => match other.fate {
+    :doomed(by) if @should_drop(other) => Alternative {
+      ..other,
+      fate: :dropped(by, after_turning_back),
+    }
+    else => other
+  })
+}
 
 fn Run.standings(self) -> List<Standing> {
   var standings = List.filled(@steps.size, Standing.chosen)
+  held = @alternatives.filter_map(other => {
+    if @is_on_hold(other) { (other.span.start, other.span.end) } else { none }
+  })
+
   fallbacks = @alternatives.filter_map(other => {
     if other.is_dropped() { none } else { (other.span.end, other.span.choice_end) }
   })
@@ -28,6 +65,7 @@ fn Run.standings(self) -> List<Standing> {
     if other.is_dropped() { (other.span.start, other.span.end) } else { none }
   })
 
+  mark(edit standings, held, :on_hold)
   mark(edit standings, fallbacks, :in_reserve)
   mark(edit standings, dropped, :dropped)
   standings
@@ -47,11 +85,11 @@ fn mark(edit standings: [Standing], ranges: [(Size, Size)], standing: Standing) 
   }
 }
 
-// Gives up on the innermost of the alternatives around this step. Returns false if there's none.
-fn give_up_around(edit alternatives: [Alternative], given_up: GivenUp) -> Bool {
+// Dooms the innermost of the alternatives around this step. Returns false if there's none.
+fn doom_around(edit alternatives: [Alternative], given_up: GivenUp) -> Bool {
   edit innermost =
     alternatives.first_where(other => other.span.holds(given_up.step)) else return false
 
-  if innermost.fate is :kept { innermost.fate = :dropped(given_up) }
+  if innermost.fate is :kept { innermost.fate = :doomed(given_up) }
   true
 }

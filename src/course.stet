@@ -9,8 +9,9 @@ pub table Course | direction: Direction {
   // starting another could spoil the chance to turn back.
   undecided      | :forward
   backward       | :backward
-  // A point of no return was said to have failed, and then to have succeeded, and compensation
-  // began in between. Neither way is safe, so nothing more is sent.
+  // A point of no return was said to have failed, and then to have succeeded, and in between the
+  // run began to turn back, or dropped an alternative around it. Neither way is safe, so nothing
+  // more is sent.
   halted         | :forward
 }
 
@@ -19,7 +20,8 @@ fn Run.course(self) -> Course {
     return if @cause is none { :forward } else { :backward }
   }
 
-  if @has_turned_back(@standings()) { return :halted }
+  standings = @standings()
+  if @has_turned_back(standings) or @has_dropped_a_return(standings) { return :halted }
   if @cause is none or @is_past_return() { :forward } else { :undecided }
 }
 
@@ -29,14 +31,21 @@ fn Run.has_turned_back(self, standings: [Standing]) -> Bool {
     if current.backward.sent > 0 and standings[index] is not :dropped { return true }
   }
 
+  @alternatives.any(other => other.fate is :dropped(_, true))
+}
+
+// Whether a point of no return may have worked, though it's in a dropped alternative.
+fn Run.has_dropped_a_return(self, standings: [Standing]) -> Bool {
+  for index, current in @steps {
+    if standings[index] is :dropped and current.may_forbid_return() { return true }
+  }
+
   false
 }
 
 fn Run.may_be_past_return(self) -> Bool { @steps.any(other => other.may_forbid_return()) }
 
-fn Run.is_past_return(self) -> Bool {
-  @steps.any(other => other.planned.undo is :impossible and other.forward.has_succeeded())
-}
+fn Run.is_past_return(self) -> Bool { @steps.any(other => other.forbids_return()) }
 
 // A step's action or its compensation.
 data Turn { step: Size, direction: Direction }
@@ -62,14 +71,16 @@ fn Run.turns(self) -> List<Turn> {
 }
 
 // Returns the chosen steps that haven't succeeded, but follow only chosen steps that have, and
-// dropped ones that are unwound.
+// dropped ones that are unwound. Of those on hold, it only has a point of no return that's in
+// doubt.
 fn Run.ready_to_do(self) -> List<Turn> {
   standings = @standings()
   var ready = List<Turn>(), lowest_unfinished = Int.max_value()
   for index, current in @steps {
     standing = standings[index]
     if not current.is_settled(standing) and current.planned.rank <= lowest_unfinished {
-      if standing is :chosen { ready.push(Turn { step: index, direction: :forward }) }
+      is_needed = standing is :chosen or (standing is :on_hold and current.may_forbid_return())
+      if is_needed { ready.push(Turn { step: index, direction: :forward }) }
       lowest_unfinished = current.planned.rank
     }
   }

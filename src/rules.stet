@@ -42,7 +42,9 @@ spec fn is_inside(span: Span, index: Int) -> Bool { span.start <= index and inde
 
 // The step is in an alternative that has been dropped.
 spec fn is_dropped(alternatives: [Alternative], index: Int) -> Bool {
-  any other in alternatives { is_inside(other.span, index) and other.fate is :dropped(_) }
+  any other in alternatives {
+    is_inside(other.span, index) and other.fate is :dropped(_, _)
+  }
 }
 
 spec fn is_next_to_do<Action: Owned, Result: Owned>(

@@ -129,7 +129,7 @@ pub fn Run.status(self) -> Status {
 
   standings = @standings()
   to_do = names_where(@steps, (index, other) => {
-    course is not :backward and standings[index] is :chosen and not other.is_done()
+    course is not :backward and standings[index] is :chosen | :on_hold and not other.is_done()
   })
 
   to_undo = names_where(@steps, (index, other) => {
@@ -199,6 +199,8 @@ pub fn Run.wake_at(self, now: Moment) -> Moment? {
   claim every index in 0..@steps.size {
     every direction: Direction { is_no_later(result, @due_at(index, direction, now)) }
   }
+
+  if @has_drops_due() { return now }
 
   var earliest: Moment? = none
   for at, current in @steps {

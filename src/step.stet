@@ -27,6 +27,8 @@ fn Step.may_forbid_return(self) -> Bool {
   @planned.undo is :impossible and @forward.may_have_completed()
 }
 
+fn Step.forbids_return(self) -> Bool { @planned.undo is :impossible and @forward.has_succeeded() }
+
 fn Step.is_in_flight(self) -> Bool { @forward.is_in_flight() or @backward.is_in_flight() }
 
 // Whether the steps before this one can be undone, as far as it's concerned.
@@ -35,7 +37,7 @@ fn Step.is_unwound(self) -> Bool { not @is_in_effect() and not @is_in_flight() }
 // Whether the steps after this one can be done, as far as it's concerned.
 fn Step.is_settled(self, standing: Standing) -> Bool {
   match standing {
-    :chosen => @forward.has_succeeded()
+    :chosen | :on_hold => @forward.has_succeeded()
     :in_reserve => true
     :dropped => @is_unwound()
   }
