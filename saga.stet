@@ -50,6 +50,9 @@ pub Cause is Shown {
   }
 }
 
+// The step that was given up on, and so dropped an alternative.
+pub data Drop { name: Text, setback: Setback }
+
 pub type AbortAnswer =
   | accepted
   // A point of no return is in doubt. The run will be undone if that turns out to have failed.
@@ -81,6 +84,9 @@ pub type Run<Action: Owned + Copy, Result: Owned + Copy> {
 }
   claim every other in @alternatives {
     other.span.start <= other.span.end <= other.span.choice_end <= @steps.size
+  }
+  claim every other in @alternatives {
+    if other.fate is :doomed(by) | :dropped(by, _) { is_inside(other.span, by.step) }
   }
   claim every index, current in @steps {
     if current.backward.sent > 0 {
@@ -367,7 +373,8 @@ pub fn Run.advance(edit self, now: Moment) -> List<Command<Action, Result>> {
   commands
 }
 
-// Returns the result of the step with this name, if there's such a step and it has succeeded.
+// Returns the result of the step with this name, if there's such a step, it has succeeded, and it
+// isn't in a dropped alternative.
 pub fn Run.result_of(self, name: Str) -> Result? {
   claim if result is some(given) {
     any current in @steps {
@@ -383,6 +390,16 @@ pub fn Run.result_of(self, name: Str) -> Result? {
     }
   }
 
-  found = try @steps.first_where(other => other.planned.name == name)
-  found.forward.value()
+  index = try @steps.find_where(other => other.planned.name == name)
+  if @alternatives.any(other => other.is_dropped() and other.span.holds(index)) { return none }
+  @steps[index].forward.value()
+}
+
+// Returns the step that dropped each alternative, in the plan's order of those steps.
+pub fn Run.drops(self) -> List<Drop> {
+  culprits =
+    @alternatives.filter_map(other => if other.fate is :dropped(by, _) { by } else { none })
+  culprits
+    .sorted_by(by => by.step)
+    .map(by => Drop { name: @steps[by.step].planned.name, setback: by.setback })
 }

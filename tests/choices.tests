@@ -29,6 +29,8 @@ test "a dropped alternative is unwound before the next starts, and an optional s
   expect driver.after("do payment", :succeeded(4)) == "do email"
   expect driver.after("do email", :refused) == ""
   expect driver.run.status() == :completed and driver.run.cause is none
+  expect driver.run.result_of("inn") == 3 and driver.run.result_of("ritz") is none
+  expect driver.drops() == "shuttle (refused), email (refused)"
 }
 
 test "giving up on the last alternative aborts the run" {
@@ -37,6 +39,7 @@ test "giving up on the last alternative aborts the run" {
   expect driver.after("do inn", :refused) == "undo flight" and driver.run.status() == :compensating
   expect driver.after("undo flight", :succeeded(0)) == "" and driver.run.status() == :aborted
   expect driver.run.cause is some(cause) and "{cause}" == "gave up on inn (refused)"
+  expect driver.drops() == "ritz (refused)"
 }
 
 test "a dropped alternative isn't taken up again, and its compensation can be a blocker" {
@@ -102,7 +105,7 @@ test "nested choices unwind past a point of no return, while the branch beside t
   driver.run = json.decode<Run<Text, Int>>(json.encode(driver.run))
   expect driver.after("undo net", :succeeded(0)) == "do west"
   driver.complete(["west", "cache"])
-  expect driver.run.status() == :completed
+  expect driver.run.status() == :completed and driver.drops() == "big (refused), small (refused)"
 }
 
 test "an empty choice or alternative is done at once" {
@@ -147,4 +150,13 @@ test "a step in two dropped alternatives is compensated once, and is one blocker
   driver.answer("do b", :refused)
   expect driver.after("do a", :unknown) == "undo a" and driver.after("undo a", :refused) == ""
   expect "{driver.run.status()}" == "stuck on a (refused); to undo: a"
+  expect driver.drops() == "a (unknown), b (refused)"
+}
+
+test "of several steps that are given up on at once, the first drops their alternative" {
+  var driver = Driver(optional(parallel([step("a"), step("b"), optional(step("c"))])))
+  expect driver.advance(0) == "do a, do b, do c"
+  driver.answer("do b", :refused)
+  _ = driver.advance(10)
+  expect driver.drops() == "a (timed_out), c (timed_out)"
 }

@@ -18,7 +18,7 @@ test "a second card waits until the first is ruled out, and the run halts if tha
   var driver = unsure_of_visa()
   [first, second] = driver.tickets("do visa") else panic("there should be two attempts")
   blocker = Blocker { name: "visa", ticket: second, setback: :refused, in_doubt: [first] }
-  expect driver.run.cause is none
+  expect driver.run.cause is none and driver.drops() == ""
   expect driver.stuck()
     == Stuck { course: :forward, blockers: [blocker], to_do: ["visa"], to_undo: [] }
 
@@ -45,7 +45,7 @@ test "a retry doesn't call off a drop that's waiting" {
   driver.run.retry()
   expect driver.advance(31) == "do visa"
   driver.run.report(driver.tickets("do visa")[0], :failed)
-  expect driver.after("do visa", :failed) == "do amex"
+  expect driver.after("do visa", :failed) == "do amex" and driver.drops() == "visa (refused)"
 }
 
 test "an abort that's waiting on a card tries no other" {
@@ -92,4 +92,5 @@ test "a drop doesn't hide that the run had begun to turn back" {
   expect driver.after("do pay", :refused) == "undo a" and driver.after("do b", :refused) == ""
   driver.succeed("undo a")
   expect driver.after("do pay", :succeeded(0)) == "" and driver.stuck()?.course == :halted
+  expect driver.drops() == "b (refused)"
 }

@@ -58,3 +58,7 @@ pub fn Driver.complete(edit self, names: [Str]) {
 pub fn Driver.stuck(self) -> Stuck? {
   if @run.status() is :stuck(stuck) { stuck } else { none }
 }
+
+pub fn Driver.drops(self) -> Text {
+  @run.drops().map(drop => "{drop.name} ({drop.setback})").join(", ")
+}
