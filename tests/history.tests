@@ -1,11 +1,23 @@
 // Judges a run by the rules in NOTES.md, knowing only its plan, the calls that were made and the
 // commands that came back. It shares no logic with the package, and takes nothing from the run.
 import saga {
-  AbortAnswer, Blocker, Cause, Command, Course, Direction, Outcome, Policy, Setback, Status, Ticket,
+  AbortAnswer, Blocker, Cause, Command, Course, Direction, Drop, Outcome, Policy, Setback, Status,
+  Ticket,
 }
 
 pub type Kind = undoable | without_undo | no_return
-pub data KnownStep { kind: Kind, follows: List<Int>, policy: Policy, undo_policy: Policy }
+
+// Where a step is in its plan. Each alternative that isn't the last of its choice has a number.
+pub data Place {
+  // The steps that come before it in a sequence.
+  follows: List<Int> = [],
+  // The numbered alternatives that it's in, from the outermost.
+  within: List<Int> = [],
+  // Those that are to be tried ahead of an alternative that it's in.
+  behind: List<Int> = [],
+}
+
+pub data KnownStep { kind: Kind, place: Place, policy: Policy, undo_policy: Policy }
 pub data Report { ticket: Ticket, outcome: Outcome<Int> }
 
 // How the wait for a command ended, if not with a success.
@@ -20,6 +32,11 @@ pub data History {
   // The attempts that no longer count against their policy, because of a `retry`.
   forgiven: Set<Ticket> = Set(),
   cause: Cause? = none,
+  // For each alternative, the first of its own steps that was given up on.
+  culprits: Map<Int, (Int, Setback)> = Map(),
+  dropped: Set<Int> = Set(),
+  // Whether a compensation has gone out for a step that wasn't then in a dropped alternative.
+  has_turned_back: Bool = false,
 }
 
 fn History.sent(self, step: Int, direction: Direction) -> List<Ticket> {
@@ -66,29 +83,70 @@ fn History.is_expected(self, step: Int, now: Moment) -> Bool {
   })
 }
 
-fn History.where_true(self, matches: fn(Int) -> Bool) -> List<Int> {
+pub fn History.where_true(self, matches: fn(Int) -> Bool) -> List<Int> {
   List.filled_by(@steps.size, step => Int(step)).filter(step => matches(step))
 }
 
+pub fn History.is_dropped(self, step: Int) -> Bool {
+  @steps[step].place.within.any(alternative => @dropped.has(alternative))
+}
+
+// Whether the step is in the first alternative that isn't dropped, of each choice around it.
+pub fn History.is_chosen(self, step: Int) -> Bool {
+  not @is_dropped(step) and @steps[step].place.behind.all(alternative => @dropped.has(alternative))
+}
+
+fn History.members(self, alternative: Int) -> List<Int> {
+  @where_true(step => @steps[step].place.within.has(alternative))
+}
+
+// Returns the steps that have to be undone before this one.
 fn History.followers(self, step: Int) -> List<Int> {
-  @where_true(other => @steps[other].follows.has(step))
+  dropped = @steps[step].place.within.filter(alternative => @dropped.has(alternative))
+  @where_true(other => {
+    place = @steps[other].place
+    place.follows.has(step) and dropped.all(alternative => place.within.has(alternative))
+  })
+}
+
+fn History.is_unwound(self, step: Int) -> Bool { not @remains(step) and not @is_awaited(step) }
+
+fn History.may_be_final(self, step: Int) -> Bool {
+  @steps[step].kind is :no_return and @may_have_completed(step)
+}
+
+fn History.is_final(self, step: Int) -> Bool {
+  @steps[step].kind is :no_return and @has_succeeded(step)
 }
 
 fn History.may_be_past_return(self) -> Bool {
-  not @where_true(step => @steps[step].kind is :no_return and @may_have_completed(step)).is_empty()
+  not @where_true(step => @may_be_final(step)).is_empty()
 }
 
-fn History.is_past_return(self) -> Bool {
-  not @where_true(step => @steps[step].kind is :no_return and @has_succeeded(step)).is_empty()
+fn History.is_past_return(self) -> Bool { not @where_true(step => @is_final(step)).is_empty() }
+
+fn History.drops_due(self) -> List<Int> {
+  @culprits.keys().filter(alternative => {
+    not @dropped.has(alternative) and not @members(alternative).any(step => @may_be_final(step))
+  })
 }
 
-fn History.has_compensated(self) -> Bool {
-  @commands.any(command => command.ticket.direction is :backward)
+pub fn History.drops(self) -> List<Drop> {
+  culprits = @dropped.keys().map(alternative => @culprits[alternative])
+  culprits.sorted_by(((step, _)) => step).map(((step, setback)) => Drop { name: "{step}", setback })
+}
+
+fn History.is_completed(self, now: Moment) -> Bool {
+  @course() is :forward
+    and @where_true(step => @is_chosen(step) and not @has_succeeded(step)).is_empty()
+    and @where_true(step => @is_dropped(step) and not @is_unwound(step)).is_empty()
+    and @wake_at(now) is none
 }
 
 fn History.course(self) -> Course {
   if @is_past_return() {
-    return if @has_compensated() { :halted } else { :forward }
+    is_regretted = not @where_true(step => @is_final(step) and @is_dropped(step)).is_empty()
+    return if @has_turned_back or is_regretted { :halted } else { :forward }
   }
 
   if @cause is none { return :forward }
@@ -122,20 +180,32 @@ fn History.given_up(self, step: Int, direction: Direction) -> Setback? {
   if not @forgiven.has(last) and (setback is :refused or is_used_up) { setback } else { none }
 }
 
-// Returns the steps that the run should be working on, in the direction of its course.
+// Whether the steps and choices around this step let its action go out.
+fn History.may_start(self, step: Int) -> Bool {
+  place = @steps[step].place
+  earlier = place.follows + place.behind.flat_map(alternative => @members(alternative))
+  is_held = place.within.any(alternative => {
+    @culprits.has(alternative) and not @members(alternative).any(other => @is_final(other))
+  })
+
+  @is_chosen(step)
+    and (not is_held or @may_be_final(step))
+    and earlier.all(other => not @is_chosen(other) or @has_succeeded(other))
+    and earlier.all(other => not @is_dropped(other) or @is_unwound(other))
+}
+
+// Returns the steps that the run should be working on, each in its own direction.
 fn History.wanted(self) -> List<Int> {
   course = @course()
-  @where_true(step => match course {
+  if course is :halted { return [] }
+
+  @where_true(step => match @direction(step) {
     :forward => {
-      not @has_succeeded(step) and @steps[step].follows.all(other => @has_succeeded(other))
+      not @has_succeeded(step) and @may_start(step) and (course is :forward or @may_be_final(step))
     }
-    :undecided => @steps[step].kind is :no_return and @may_have_completed(step)
     :backward => {
-      @remains(step)
-        and not @is_awaited(step)
-        and @followers(step).all(other => not @remains(other) and not @is_awaited(other))
+      @remains(step) and not @is_awaited(step) and @followers(step).all(other => @is_unwound(other))
     }
-    :halted => false
   })
 }
 
@@ -155,7 +225,8 @@ fn History.due_at(self, step: Int, direction: Direction, now: Moment) -> Moment?
 
 // Returns the first time at which an attempt is due, one times out, or a setback has to be noticed.
 pub fn History.wake_at(self, now: Moment) -> Moment? {
-  var times = @wanted().filter_map(step => @due_at(step, @direction(), now))
+  var times = @wanted().filter_map(step => @due_at(step, @direction(step), now))
+  if not @drops_due().is_empty() { times.push(now) }
   for command in @commands {
     if @latest(command.ticket.step, command.ticket.direction) != command.ticket { continue }
     ending = @endings.get(command.ticket)
@@ -167,12 +238,11 @@ pub fn History.wake_at(self, now: Moment) -> Moment? {
 }
 
 fn History.blockers(self) -> List<Blocker> {
-  direction = @direction()
   @wanted().filter_map(step => Blocker {
     name: "{step}",
-    ticket: try @latest(step, direction),
-    setback: try @given_up(step, direction),
-    in_doubt: @sent(step, direction).filter(ticket => not @is_ruled_out(ticket)),
+    ticket: try @latest(step, @direction(step)),
+    setback: try @given_up(step, @direction(step)),
+    in_doubt: @sent(step, @direction(step)).filter(ticket => not @is_ruled_out(ticket)),
   })
 }
 
@@ -193,9 +263,8 @@ pub fn History.add_report(edit self, report: Report) {
 }
 
 // Checks the answer to an abort, and notes it unless it was too late.
-pub fn History.add_abort(edit self, answer: AbortAnswer) {
-  is_completed = @cause is none and @where_true(step => not @has_succeeded(step)).is_empty()
-  expect (answer is :too_late) == (is_completed or @is_past_return())
+pub fn History.add_abort(edit self, now: Moment, answer: AbortAnswer) {
+  expect (answer is :too_late) == (@is_completed(now) or @is_past_return())
   if answer is :too_late { return }
 
   expect (answer is :undecided) == @may_be_past_return()
@@ -209,24 +278,25 @@ pub fn History.add_reissue(edit self) {
 }
 
 pub fn History.add_retry(edit self) {
-  direction = @direction()
   for step in @wanted() {
+    direction = @direction(step)
     if @given_up(step, direction) is not none { @forgiven.extend(@sent(step, direction)) }
   }
 }
 
-fn History.direction(self) -> Direction {
-  if @course() is :backward { :backward } else { :forward }
+fn History.direction(self, step: Int) -> Direction {
+  if @is_dropped(step) or @course() is :backward { :backward } else { :forward }
 }
 
 // Checks the commands of one `advance`, and adds them.
 pub fn History.add_advance(edit self, now: Moment, commands: [Command<Text, Int>]) {
   @notice_setbacks(now)
-  direction = @direction()
-  due = @wanted().filter(step => @due_at(step, direction, now) == now)
+  @dropped.extend(@drops_due())
+  due = @wanted().filter(step => @due_at(step, @direction(step), now) == now)
   expect commands.map(command => Int(command.ticket.step)).sorted() == due
 
   for command in commands {
+    direction = @direction(command.ticket.step)
     expect command.ticket.direction == direction
     expect command.deadline == now + @policy(command.ticket.step, direction).timeout
     @add_command(command)
@@ -245,7 +315,10 @@ fn History.notice_setbacks(edit self, now: Moment) {
   }
 
   for step in 0..@steps.size {
-    if @cause is none and @given_up(step, :forward) is some(setback) {
+    setback = @given_up(step, :forward) else continue
+    if @steps[step].place.within.last() is some(innermost) {
+      if not @culprits.has(innermost) { @culprits[innermost] = (step, setback) }
+    } else if @cause is none {
       @cause = :gave_up("{step}", setback)
     }
   }
@@ -264,8 +337,12 @@ fn History.add_command(edit self, command: Command<Text, Int>) {
   match ticket.direction {
     :forward => {
       expect command.action == "do {step}"
-      expect @steps[step].follows.all(other => @has_succeeded(other))
-      expect @commands.all(other => other.ticket.direction is :forward)
+      expect @may_start(step) and not @has_turned_back
+
+      // Nobody is booked or charged twice.
+      for alternative in @steps[step].place.behind {
+        expect not @members(alternative).any(other => @remains(other))
+      }
 
       // A run that wants to turn back only retries a point of no return that's in doubt.
       is_deciding = @steps[step].kind is :no_return and @may_have_completed(step)
@@ -274,25 +351,33 @@ fn History.add_command(edit self, command: Command<Text, Int>) {
     :backward => {
       expect command.action == "undo {step}" and @remains(step)
       expect not @followers(step).any(other => @remains(other))
-      expect @cause is not none and not @may_be_past_return()
+      if not @is_dropped(step) {
+        expect @cause is not none and not @may_be_past_return()
+        @has_turned_back = true
+      }
     }
   }
 
   @commands.push(command)
 }
 
-pub fn History.check_status(self, status: Status) {
+pub fn History.check_status(self, now: Moment, status: Status) {
   remaining = @where_true(step => @remains(step))
-  unfinished = @where_true(step => not @has_succeeded(step) or @sent(step, :backward).size > 0)
+  unwinding = remaining.filter(step => @is_dropped(step))
+  unfinished = @where_true(step => {
+    @is_chosen(step) and (not @has_succeeded(step) or @sent(step, :backward).size > 0)
+  })
+
+  expect (status is :completed) == @is_completed(now)
   match status {
     :running => expect @course() is not :backward
     :compensating => expect @cause is not none and not @may_be_past_return()
-    :completed => expect unfinished.is_empty() and @course() is :forward
+    :completed => expect unfinished.is_empty() and unwinding.is_empty() and not @has_turned_back
     :aborted => expect remaining.is_empty() and @course() is :backward
     :stuck(stuck) => {
       expect stuck.course == @course() and stuck.blockers == @blockers()
-      expect (stuck.course is :backward) == not @may_be_past_return()
-      expect stuck.to_undo == if stuck.course is :forward { [] } else { names(remaining) }
+      expect (stuck.course is :backward) == (@cause is not none and not @may_be_past_return())
+      expect stuck.to_undo == names(if stuck.course is :forward { unwinding } else { remaining })
       expect stuck.to_do == if stuck.course is :backward { [] } else { names(unfinished) }
       expect stuck.blockers.is_empty() == (stuck.course is :halted)
     }
@@ -302,16 +387,15 @@ pub fn History.check_status(self, status: Status) {
 // Checks that an advance has left no step waiting for one that it doesn't depend on.
 fn History.check_nothing_waits(self, now: Moment) {
   is_turning_back = @cause is not none
-  for step, known in @steps {
-    if not is_turning_back and known.follows.all(other => @has_succeeded(other)) {
-      expect @sent(step, :forward).size > 0
-    }
+  if @course() is :halted { return }
+
+  for step in 0..@steps.size {
+    if not is_turning_back and @may_start(step) { expect @sent(step, :forward).size > 0 }
 
     is_clear = not @is_expected(step, now)
       and @followers(step).all(other => not @remains(other) and not @is_expected(other, now))
 
-    if is_turning_back and not @may_be_past_return() and @remains(step) and is_clear {
-      expect @sent(step, :backward).size > 0
-    }
+    is_unwanted = @is_dropped(step) or (is_turning_back and not @may_be_past_return())
+    if is_unwanted and @remains(step) and is_clear { expect @sent(step, :backward).size > 0 }
   }
 }

@@ -3,7 +3,7 @@ import bytes
 import json
 import random { Rng }
 import saga { Outcome, Plan, Policy, Run }
-import ./history { History, Kind, KnownStep, Report }
+import ./history { History, Kind, KnownStep, Place, Report }
 
 data World {
   rng: Rng,
@@ -23,45 +23,67 @@ fn random_policy(edit rng: Rng) -> Policy {
   }
 }
 
-// Makes a plan that comes after the steps in `follows`, and adds its steps to `known`.
-fn random_plan(
-  edit rng: Rng,
-  edit known: List<KnownStep>,
-  follows: [Int],
-  depth: Int,
-) -> Plan<Text> {
-  if depth == 0 or rng.below(depth * 3) == 0 {
-    name = "{known.size}"
-    kinds: List<Kind> = [:no_return, :without_undo]
-    kind = kinds.get(rng.below(9)) else :undoable
-    (policy, undo_policy) = (random_policy(edit rng), random_policy(edit rng))
-    known.push(KnownStep { kind, follows, policy, undo_policy })
+data Planner {
+  rng: Rng,
+  has_choices: Bool,
+  known: List<KnownStep> = [],
+  alternative_count: Int = 0,
+}
 
-    action = Text("do {name}")
-    return match kind {
-      :undoable => saga.step(name, action, Text("undo {name}"), policy, undo_policy)
-      :without_undo => saga.step_without_undo(name, action, policy)
-      :no_return => saga.point_of_no_return(name, action, policy)
-    }
-  }
+// Makes a plan for this place, and adds its steps to `known`.
+fn Planner.plan(edit self, place: Place, depth: Int) -> Plan<Text> {
+  if depth == 0 or @rng.below(depth * 3) == 0 { return @step(place) }
 
-  is_sequence = rng.below(2) == 0
-  var parts = List<Plan<Text>>(), before = copy follows
-  for _ in 0..if rng.below(20) == 0 { 0 } else { 1 + rng.below(3) } {
-    first = known.size
-    parts.push(random_plan(edit rng, edit known, before, depth - 1))
+  size = if @rng.below(20) == 0 { 0 } else { 1 + @rng.below(3) }
+  if @has_choices and @rng.below(2) == 0 { return @choice(place, size, depth) }
+
+  is_sequence = @rng.below(2) == 0
+  var parts = List<Plan<Text>>(), next = copy place
+  for _ in 0..size {
+    first = @known.size
+    parts.push(@plan(next, depth - 1))
     if is_sequence {
-      for added in first..known.size { before.push(added) }
+      for added in first..@known.size { next.follows.push(added) }
     }
   }
 
   if is_sequence { saga.sequence(parts) } else { saga.parallel(parts) }
 }
 
-fn World.new(seed: u64) -> World {
-  var rng = random.new(seed), steps = List<KnownStep>()
-  plan = random_plan(edit rng, edit steps, [], 3)
-  World { has_liars: rng.below(4) == 0, rng, run: Run.new(plan), history: History { steps } }
+fn Planner.step(edit self, place: Place) -> Plan<Text> {
+  name = "{@known.size}"
+  kinds: List<Kind> = [:no_return, :without_undo]
+  kind = kinds.get(@rng.below(9)) else :undoable
+  (policy, undo_policy) = (random_policy(edit @rng), random_policy(edit @rng))
+  @known.push(KnownStep { kind, place, policy, undo_policy })
+
+  action = Text("do {name}")
+  match kind {
+    :undoable => saga.step(name, action, Text("undo {name}"), policy, undo_policy)
+    :without_undo => saga.step_without_undo(name, action, policy)
+    :no_return => saga.point_of_no_return(name, action, policy)
+  }
+}
+
+fn Planner.choice(edit self, place: Place, size: Int, depth: Int) -> Plan<Text> {
+  is_optional = size == 1 and @rng.below(4) > 0
+  var alternatives = List<Plan<Text>>(), behind = copy place.behind
+  for at in 0..size {
+    number = @alternative_count
+    @alternative_count += 1
+    within = if is_optional or at < size - 1 { place.within + [number] } else { place.within }
+    alternatives.push(@plan(Place { ..place, within, behind }, depth - 1))
+    behind.push(number)
+  }
+
+  if is_optional { saga.optional(alternatives[0]) } else { saga.choice(alternatives) }
+}
+
+fn World.new(seed: u64, has_choices: Bool) -> World {
+  var planner = Planner { rng: random.new(seed), has_choices }
+  run = Run<Text, Int>.new(planner.plan(Place {}, 3))
+  has_liars = planner.rng.below(4) == 0
+  World { has_liars, rng: planner.rng, run, history: History { steps: planner.known } }
 }
 
 fn World.advance(edit self) {
@@ -82,7 +104,7 @@ fn World.report(edit self, report: Report) {
   @history.add_report(report)
 }
 
-fn World.abort(edit self) { @history.add_abort(@run.abort()) }
+fn World.abort(edit self) { @history.add_abort(@now, @run.abort()) }
 
 fn World.reissue(edit self) {
   @run.reissue()
@@ -134,20 +156,21 @@ fn World.take_random_turn(edit self) {
 }
 
 fn World.check(self) {
-  expect @run.cause == @history.cause
+  expect @run.cause == @history.cause and @run.drops() == @history.drops()
 
   // An abort is seldom really made, so this asks a copy what the answer would be.
   var aborted = copy @run, history = copy @history
-  history.add_abort(aborted.abort())
+  history.add_abort(@now, aborted.abort())
   expect aborted.cause == history.cause
 
   status = @run.status()
-  @history.check_status(status)
+  @history.check_status(@now, status)
   expect @run.wake_at(@now) == @history.wake_at(@now)
   expect (@run.wake_at(@now) is not none) == (status is :running | :compensating)
 
   for step in 0..@history.steps.size {
-    expect @run.result_of("{step}") == @history.result(step, :forward)
+    result = if @history.is_dropped(step) { none } else { @history.result(step, :forward) }
+    expect @run.result_of("{step}") == result
   }
 
   var repeated = copy @run
@@ -176,8 +199,8 @@ fn World.settle(edit self, is_healthy: Bool) {
   panic("the run never settled")
 }
 
-test "every command and status keeps the rules, and every run settles" (seed: u64, turns: u8) {
-  var world = World(seed)
+fn try_random_turns(seed: u64, turns: u8, has_choices: Bool) {
+  var world = World(seed, has_choices)
   for _ in 0..turns { world.take_random_turn() }
   world.settle(is_healthy: false)
 
@@ -192,9 +215,18 @@ test "every command and status keeps the rules, and every run settles" (seed: u6
     or (world.has_liars and status is :stuck(stuck) and stuck.course is :halted)
 }
 
-test "a run that nothing goes wrong with does each step once" (seed: u64) {
-  var world = World(seed)
+test "every command and status keeps the rules, and every run settles" (seed: u64, turns: u8) {
+  try_random_turns(seed, turns, has_choices: false)
+}
+
+test "the same holds with choices in the plan" (seed: u64, turns: u8) {
+  try_random_turns(seed, turns, has_choices: true)
+}
+
+test "a run that nothing goes wrong with does each chosen step once" (seed: u64) {
+  var world = World(seed, has_choices: each(false, true))
   world.settle(is_healthy: true)
   expect world.run.status() == :completed
-  expect world.history.commands.size == world.history.steps.size
+  expect world.history.commands.size
+    == world.history.where_true(step => world.history.is_chosen(step)).size
 }
