@@ -160,3 +160,14 @@ test "of several steps that are given up on at once, the first drops their alter
   _ = driver.advance(10)
   expect driver.drops() == "a (timed_out), c (timed_out)"
 }
+
+test "an abort is too late just when the run says that it's completed" {
+  var driver = Driver(optional(parallel([step("a"), step("b")])))
+  expect driver.advance(0) == "do a, do b" and driver.after("do a", :refused) == ""
+  driver.answer("do b", :refused)
+  var unadvanced = copy driver.run
+  expect unadvanced.status() == :running and unadvanced.abort() == :accepted
+  expect driver.advance(0) == "" and driver.run.abort() == :too_late
+
+  expect driver.after("do a", :succeeded(0)) == "undo a" and driver.run.abort() == :accepted
+}
