@@ -1,5 +1,6 @@
 // Books a trip: a flight and a hotel at once, then the payment, which can't be undone, and then an
-// e-mail. With the argument `declined`, the card is refused and both bookings are canceled.
+// e-mail that the trip can do without. With the argument `full`, the hotel refuses and a second one
+// is booked. With `declined`, the card is refused and both bookings are canceled.
 //
 // The run is kept in trip.json until it's over, so if you kill this and start it again, it carries
 // on.
@@ -16,15 +17,25 @@ type Trip = Run<Action, Text>
 
 const trip_file: Path = "trip.json"
 
-fn plan_trip(card: Str) -> Plan<Action> {
+fn plan_trip(hotel: Str, card: Str) -> Plan<Action> {
   brisk = Policy { timeout: 1s, first_delay: 200ms }
   saga.sequence([
     saga.parallel([
       saga.step("flight", Action.book("flight"), undo: :cancel("flight"), brisk),
-      saga.step("hotel", Action.book("hotel"), undo: :cancel("hotel"), brisk),
+      saga.choice([
+        saga.step("hotel", Action.book(hotel), undo: :cancel(hotel), brisk),
+        saga.step(
+          "second hotel",
+          Action.book("second hotel"),
+          undo: :cancel("second hotel"),
+          brisk,
+        ),
+      ]),
     ]),
     saga.point_of_no_return("payment", Action.charge(card)),
-    saga.step_without_undo("itinerary", Action.send_itinerary, Policy { attempts: 10 }),
+    saga.optional(saga.step_without_undo("itinerary", Action.send_itinerary, Policy {
+      attempts: 10,
+    })),
   ])
 }
 
@@ -33,6 +44,7 @@ fn plan_trip(card: Str) -> Plan<Action> {
 // hasn't arrived yet.
 fn perform(command: Command<Action, Text>) -> Outcome<Text> {
   match command.action {
+    :book("full hotel") => :refused
     :book(item) => {
       // The hotel never answers its first request.
       is_lost = item == "hotel" and command.ticket.attempt == 1
@@ -84,9 +96,9 @@ fn carry_out(command: Command<Action, Text>, arrivals: Notify) {
   arrivals.wake_all()
 }
 
-fn load_or_start(card: Str) -> Trip {
+fn load_or_start(hotel: Str, card: Str) -> Trip {
   saved = io.read(trip_file) catch io.Error { reason: :missing, .. } {
-    return Trip.new(plan_trip(card))
+    return Trip.new(plan_trip(hotel, card))
   }
 
   // Whatever was in flight ended with the last process, and a stuck trip is worth another try.
@@ -97,8 +109,9 @@ fn load_or_start(card: Str) -> Trip {
 }
 
 fn main() -> u8 {
-  var trip =
-    load_or_start(if Env.args().any(arg => arg == "declined") { "declined" } else { "visa" })
+  hotel = if Env.args().any(arg => arg == "full") { "full hotel" } else { "hotel" }
+  card = if Env.args().any(arg => arg == "declined") { "declined" } else { "visa" }
+  var trip = load_or_start(hotel, card)
   arrivals = Notify.new()
   with Inbox = Mailbox {} {
     Queue<Command<Action, Text>>.new(16).feed_workers(

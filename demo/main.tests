@@ -15,6 +15,35 @@ test "the trip is booked, though the hotel has to be asked twice" with scenarios
   })
 }
 
+test "a second hotel is booked when the first is full" with scenarios {
+  scenarios.run(main, autostart: false, () => {
+    ran = run_command("full")
+    expect ran.exit_code == 0 and read_file("trip.json") is none
+    expect ran.stdout.lines() == [
+      `book("full hotel"): refused`,
+      `book("flight"): succeeded with flight-42`,
+      `book("second hotel"): succeeded with second hotel-42`,
+      `charge("visa"): succeeded with receipt-7`,
+      `send_itinerary: succeeded with message-1`,
+      "The trip is completed.",
+    ]
+  })
+}
+
+test "a trip whose e-mail bounces is still completed" {
+  var trip = Trip.new(plan_trip("hotel", "visa"))
+  while trip.status() is :running {
+    for command in trip.advance(Clock.now()) {
+      trip.report(
+        command.ticket,
+        if command.action is :send_itinerary { :refused } else { :succeeded("ok") },
+      )
+    }
+  }
+
+  expect trip.status() == :completed and trip.drops().map(drop => drop.name) == ["itinerary"]
+}
+
 test "a trip that's killed partway carries on, and a declined card cancels it" with scenarios {
   scenarios.run(main, autostart: false, () => {
     first = start_command("declined")
@@ -35,7 +64,7 @@ test "a trip that's killed partway carries on, and a declined card cancels it" w
 
 // Both bookings have succeeded, and the first attempt to charge a declined card is in flight.
 fn paying_trip() -> Trip {
-  var trip = Trip.new(plan_trip("declined"))
+  var trip = Trip.new(plan_trip("hotel", "declined"))
   for booking in trip.advance(Clock.now()) {
     trip.report(booking.ticket, :succeeded("{booking.name}-42"))
   }
