@@ -15,6 +15,8 @@ fn Run.observe(edit self, now: Moment) {
   }
 
   for index, edit current in @steps {
+    if not current.has_setback(now) { continue }
+
     had_given_up = current.forward.phase is :given_up(_)
     current.observe(now)
     if not had_given_up and current.forward.phase is :given_up(setback) {

@@ -118,6 +118,8 @@ fn ready_to_undo<Action: Owned, Result: Owned>(
   start: Size,
   end: Size,
 ) -> List<Turn> {
+  require start <= end <= steps.size
+
   var ready = List<Turn>(), highest_remaining = Int.min_value()
   for index in reverse start..end {
     current = steps[index]

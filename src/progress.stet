@@ -76,6 +76,11 @@ pub fn Progress.is_due(self, now: Moment) -> Bool {
   @phase is :ready or (@phase is :resting(until) and until <= now)
 }
 
+// Whether there's anything for `observe` to act on.
+pub fn Progress.has_setback(self, now: Moment) -> Bool {
+  @phase is :ended(_) or (@phase is :awaiting(deadline) and deadline <= now)
+}
+
 // Returns when to look at this again, which is never before `now`. An attempt in flight is always
 // seen through, but a retry only counts if the run still wants the action.
 pub fn Progress.wake_at(self, is_wanted: Bool, now: Moment) -> Moment? {

@@ -43,6 +43,10 @@ fn Step.is_settled(self, standing: Standing) -> Bool {
   }
 }
 
+fn Step.has_setback(self, now: Moment) -> Bool {
+  @forward.has_setback(now) or @backward.has_setback(now)
+}
+
 fn Step.observe(edit self, now: Moment) {
   @forward.observe(@planned.policy, now)
   if @planned.undo is :by(_, policy) { @backward.observe(policy, now) }
