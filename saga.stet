@@ -88,11 +88,13 @@ pub type Run<Action: Owned + Copy, Result: Owned + Copy> {
   claim every other in @alternatives {
     if other.fate is :doomed(by) | :dropped(by, _) { is_inside(other.span, by.step) }
   }
+  // allow(slow-guard): With 5,000 alternatives, saving and loading take 40 ms in all.
   claim every index, current in @steps {
     if current.backward.sent > 0 {
       current.planned.undo is :by(_, _) and (@cause is not none or is_dropped(@alternatives, index))
     }
   }
+  // allow(slow-guard): That includes this claim.
   claim every index, current in @steps {
     if current.forward.phase is :given_up(_) {
       @cause is not none

@@ -1,11 +1,15 @@
-// Takes large plans forward to their last step and all the way back, one outcome at a time.
-import saga { Command, Plan, Run }
+// Takes large plans forward to their last step and all the way back, one outcome at a time, and
+// through thousands of drops.
+import json
+import saga { Command, Plan, Policy, Run }
 
 const step_count = 5000
 
 data WrongEnding { shape: Text }
 
-fn numbered(number: Int) -> Plan<Int> { saga.step("step {number}", number, undo: -number) }
+fn numbered(number: Int) -> Plan<Int> {
+  saga.step("step {number}", number, undo: -number, Policy { attempts: 1 })
+}
 
 fn all_steps() -> List<Plan<Int>> { List.filled_by(step_count, number => numbered(number)) }
 
@@ -36,8 +40,46 @@ fn there_and_back(shape: Str, take plan: Plan<Int>) {
   Console.print("{shape}: {Clock.monotonic() - started}")
 }
 
+// Each level is a choice that holds the level before, as its first alternative or its last.
+fn nested_choices(is_first: Bool) -> Plan<Int> {
+  var plan = numbered(0)
+  for number in 1..step_count {
+    plan = saga.choice(if is_first { [plan, numbered(number)] } else { [numbered(number), plan] })
+  }
+
+  plan
+}
+
+// No step's outcome is known, so each is given up on, dropped and compensated.
+fn drop_everything(shape: Str, take plan: Plan<Int>) {
+  started = Clock.monotonic()
+  var run = Run<Int, Int>.new(saga.optional(plan))
+  var pending = List<Command<Int, Int>>(), compensated = 0
+  loop {
+    pending.append(run.advance(Moment.epoch()))
+    command = pending.pop() else break
+    is_compensation = command.ticket.direction is :backward
+    run.report(command.ticket, if is_compensation { :succeeded(0) } else { :unknown })
+    if is_compensation { compensated += 1 }
+  }
+
+  if run.status() != :completed or compensated != step_count { fail WrongEnding { shape } }
+  finished = Clock.monotonic()
+  if json.decode<Run<Int, Int>>(json.encode(run)).drops().size != step_count {
+    fail WrongEnding { shape }
+  }
+
+  Console.print(
+    "{shape}: {finished - started}, and {Clock.monotonic() - finished} to save and load"
+  )
+}
+
 fn main() {
   there_and_back("sequence", saga.sequence(all_steps()))
   there_and_back("parallel", saga.parallel(all_steps()))
   there_and_back("nested", deeply_nested())
+  drop_everything("choice", saga.choice(all_steps()))
+  drop_everything("optional", saga.parallel(all_steps().map(plan => saga.optional(plan))))
+  drop_everything("nested first", nested_choices(is_first: true))
+  drop_everything("nested last", nested_choices(is_first: false))
 }
