@@ -72,7 +72,8 @@ pub fn leaves_nothing_behind(
 }
 
 // Once the command for a point of no return has gone out, the run never sends a compensation unless
-// it has been told that the command had no effect.
+// it has been told that the command had no effect, or it's unwinding a dropped alternative that
+// doesn't hold that point.
 pub fn never_turns_back(
   edit run: Run<Int, Int>,
   now: Moment,
@@ -92,8 +93,13 @@ pub fn never_turns_back(
     apply(edit run, event)
   }
 
-  goes_forward = run.advance(later).all(command => command.ticket.direction is :forward)
-  proof_only(goes_forward or not is_final or is_ruled_out)
+  commands = run.advance(later)
+  proof_only(
+    not is_final or is_ruled_out or every command in commands {
+      command.ticket.direction is :forward
+        or (run.is_dropped(command.ticket.step) and not run.is_dropped(sent.step))
+    }
+  )
 }
 
 // After an abort that was accepted, no step's action is ever sent again. After one that was
@@ -168,10 +174,10 @@ pub fn retries_each_blocker(edit run: Run<Int, Int>, now: Moment) -> ProofOnly<B
   claim result
 
   :stuck(stuck) = run.status() else return proof_only(true)
-  prove not run.has_new_setback(now)
+  prove not run.has_news(now)
 
   run.retry()
-  prove not run.has_new_setback(now)
+  prove not run.has_news(now)
   prove every blocker in stuck.blockers {
     run.is_ready(blocker.ticket.step, blocker.ticket.direction)
   }

@@ -8,7 +8,7 @@ pub module
 must only panic explicitly
 
 part src/plan, src/step, src/choices, src/course, src/advancing, src/status
-part src/rules, src/waking_rules, src/lemmas
+part src/rules, src/choice_rules, src/waking_rules, src/lemmas
 
 import bytes { Bytes }
 import json { Json }
@@ -79,7 +79,7 @@ UnknownTicket is Shown {
 pub type Run<Action: Owned + Copy, Result: Owned + Copy> {
   steps: List<Step<Action, Result>>,
   pub readonly cause: Cause? = none,
-  // These are in the plan's order of them, so each is listed after those inside it.
+  // Each is listed after those inside it.
   alternatives: List<Alternative> = [],
 }
   claim every other in @alternatives {
@@ -106,6 +106,12 @@ pub type Run<Action: Owned + Copy, Result: Owned + Copy> {
   // A run that wants to turn back goes on wanting to, for the same reason.
   claim every pub method { old @cause is none or @cause == old @cause }
   claim every pub method except [abort, advance] { @cause == old @cause }
+  // Only `advance` drops an alternative, and nothing takes it up again.
+  claim every pub method except [advance] { @alternatives == old @alternatives }
+  claim every pub method { takes_nothing_back(old @alternatives, @alternatives) }
+  claim every pub method {
+    if has_turned_back(old @steps, old @alternatives) { has_turned_back(@steps, @alternatives) }
+  }
   claim every pub method {
     if (old self).has_kept_order() { @has_kept_order() }
   }
@@ -131,6 +137,13 @@ pub fn Run.new(take plan: Plan<Action>) -> Run<Action, Result> fails DuplicateNa
         identical(current.planned, written[i])
           and current.forward.is_untried()
           and current.backward.is_untried()
+      }
+  }
+
+  claim if succeeds {
+    result.alternatives.size == old plan.alternatives.size
+      and every k, span in old plan.alternatives {
+        result.alternatives[k].span == span and result.alternatives[k].fate is :kept
       }
   }
 
@@ -207,8 +220,7 @@ fn Run.has_sent(self, ticket: Ticket) -> Bool {
 
 // Asks for the run to be undone, starting at the next `advance`.
 pub fn Run.abort(edit self) -> AbortAnswer {
-  spec has_completed = old @cause is none
-    and every current in old @steps { has_worked(current.forward) }
+  spec has_completed = (old self).has_completed()
 
   claim (result is :too_late) == (has_completed or has_passed_return(@steps))
   claim (result is :accepted) == (not has_completed and can_turn_back(@steps))
@@ -233,7 +245,7 @@ pub fn Run.retry(edit self) {
   claim every index, before in old @steps {
     every direction: Direction {
       (was, after) = (attempts_of(before, direction), attempts_of(@steps[index], direction))
-      if is_wanted(old @steps, @cause, index, direction) and was.phase is :given_up(_) {
+      if (old self).is_wanted(index, direction) and was.phase is :given_up(_) {
         after.starts_over(was)
       } else {
         identical(after, was)
@@ -256,6 +268,8 @@ pub fn Run.retry(edit self) {
 
     @steps[turn.step].progress(turn.direction).revive()
   }
+
+  proof no_news_keeps_turns(old @steps, @steps, @alternatives)
 }
 
 // Stops waiting for the commands in flight, as after a restart that may have lost them, so that the
@@ -278,41 +292,83 @@ pub fn Run.reissue(edit self) {
 // Acts on the time and on all that has been reported, and returns the commands to carry out now.
 // They're independent, so they can all run at once.
 pub fn Run.advance(edit self, now: Moment) -> List<Command<Action, Result>> {
-  // A step only starts after those that it follows, and never once compensation has begun.
+  // A step only starts after those that it follows, and never once the run has turned back.
   claim every command in result {
-    if command.ticket.direction is :forward { may_do(old @steps, command.ticket.step) }
-  }
-
-  // A step is only compensated after those that follow it, and never past a point of no return.
-  claim every command in result {
-    if command.ticket.direction is :backward { may_undo(old @steps, command.ticket.step) }
-  }
-
-  // A run that wants to turn back only retries a point of no return that's in doubt, unless it has
-  // passed one. A run that doesn't want to compensates nothing.
-  claim every command in result {
-    match command.ticket.direction {
-      :forward => may_go_forward(old @steps, @cause, command.ticket.step)
-      :backward => @cause is not none
+    if command.ticket.direction is :forward {
+      may_do(old @steps, @alternatives, command.ticket.step)
     }
   }
 
-  // Only giving up on a step makes the run want to turn back here.
-  claim if old @cause is none and @cause is some(cause) { is_explained(@steps, cause) }
+  // It also waits until the dropped steps before it have been unwound.
+  claim every command in result {
+    if command.ticket.direction is :forward {
+      follows_no_leftovers(@steps, @alternatives, command.ticket.step)
+    }
+  }
+
+  // Nobody is booked or charged twice.
+  claim every command in result {
+    if command.ticket.direction is :forward and (old self).has_kept_order() {
+      doubles_nothing(@steps, @alternatives, command.ticket.step)
+    }
+  }
+
+  // A step is only compensated after those that follow it, by a run that wants to turn back and
+  // isn't past a point of no return. Unwinding a dropped alternative is the one exception.
+  claim every command in result {
+    if command.ticket.direction is :backward {
+      (@cause is not none and may_undo(old @steps, command.ticket.step))
+        or may_unwind(old @steps, @alternatives, command.ticket.step)
+    }
+  }
+
+  // A run that wants to turn back only retries a point of no return that's in doubt, unless it has
+  // passed one. So does an alternative whose drop is waiting.
+  claim every command in result {
+    index = command.ticket.step
+    if command.ticket.direction is :forward {
+      may_go_forward(old @steps, @cause, index)
+        and (not is_held(old @steps, @alternatives, index) or may_be_final((old @steps)[index]))
+    }
+  }
+
+  // Only giving up on a step that has no fallback makes the run want to turn back here.
+  claim if old @cause is none and @cause is some(cause) {
+    is_explained(@steps, @alternatives, cause)
+  }
+
+  // Giving up on any other step dooms the innermost alternative around it, and nothing else does.
+  claim every k, was in old @alternatives {
+    if was.fate is :kept {
+      is_doomed_for_a_reason(old @steps, @steps, old @alternatives, k, @alternatives[k].fate)
+    }
+  }
+
+  // That's dropped as soon as no point of no return in it may have worked, and no sooner.
+  claim not has_drop_due(@steps, @alternatives)
+  claim every k, was in old @alternatives {
+    if was.fate is not :dropped(_, _) and @alternatives[k].fate is :dropped(_, _) {
+      every i, subject in old @steps {
+        if is_inside(was.span, i) { not may_be_final(subject) }
+      }
+    }
+  }
 
   // A step doesn't wait for any branch beside it, either to start or to be compensated.
   claim every index in 0..@steps.size {
     if @cause is none
-        and is_next_to_do(old @steps, index)
+        and not is_contradicted(old @steps, @alternatives)
+        and is_free_to_do(old @steps, @alternatives, index)
         and (old @steps)[index].forward.phase is :ready {
       result.any(command => command.ticket.step == index and command.ticket.direction is :forward)
     }
   }
 
   claim every index in 0..@steps.size {
-    if @cause is not none
-        and can_turn_back(old @steps)
-        and is_next_to_undo(old @steps, index)
+    is_turning_back = @cause is not none and can_turn_back(old @steps)
+    is_unwinding = not is_contradicted(old @steps, @alternatives)
+      and is_next_to_unwind(old @steps, @alternatives, index)
+    if (is_unwinding or (is_turning_back and is_next_to_undo(old @steps, index, @steps.size)))
         and (old @steps)[index].backward.phase is :ready {
       result.any(command => command.ticket.step == index and command.ticket.direction is :backward)
     }
@@ -322,7 +378,7 @@ pub fn Run.advance(edit self, now: Moment) -> List<Command<Action, Result>> {
   claim @has_sent_all_due(now)
   claim every index in 0..@steps.size {
     every direction: Direction {
-      if (old self).is_ready(index, direction) and not (old self).has_new_setback(now) {
+      if (old self).is_ready(index, direction) and not (old self).has_news(now) {
         has_command(result, index, direction)
       }
     }
@@ -354,22 +410,33 @@ pub fn Run.advance(edit self, now: Moment) -> List<Command<Action, Result>> {
     }
   }
 
-  prove @is_due(now) == (@has_new_setback(now) or not @has_sent_all_due(now))
+  prove @is_due(now) == (@has_news(now) or not @has_sent_all_due(now))
 
   @observe(now)
+  proof no_news_keeps_turns(old @steps, @steps, old @alternatives)
+  prove if has_turned_back(old @steps, old @alternatives) { has_turned_back(@steps, @alternatives) }
+
   @make_drops()
-  prove every i in 0..@steps.size {
-    if is_next_to_do(old @steps, i) { is_next_to_do(@steps, i) }
+  proof no_news_keeps_turns(old @steps, @steps, @alternatives)
+  proof turns_are_safe(old @steps, self)
+  prove every k, was in old @alternatives {
+    if was.fate is :kept {
+      is_doomed_for_a_reason(old @steps, @steps, old @alternatives, k, @alternatives[k].fate)
+    }
   }
 
-  prove every i in 0..@steps.size {
-    if is_next_to_undo(old @steps, i) { is_next_to_undo(@steps, i) }
+  prove if old @cause is none and @cause is some(cause) {
+    is_explained(@steps, @alternatives, cause)
   }
 
   spec observed = @steps
   commands = @send_wanted(now)
   prove every i, was in observed {
     if was.forward.phase is :given_up(_) { identical(@steps[i].forward, was.forward) }
+  }
+
+  prove every i in 0..@steps.size {
+    has_just_given_up(old @steps, @steps, i) == has_just_given_up(old @steps, observed, i)
   }
 
   commands
@@ -379,16 +446,18 @@ pub fn Run.advance(edit self, now: Moment) -> List<Command<Action, Result>> {
 // isn't in a dropped alternative.
 pub fn Run.result_of(self, name: Str) -> Result? {
   claim if result is some(given) {
-    any current in @steps {
+    any i, current in @steps {
       current.planned.name == name
+        and not is_dropped(@alternatives, i)
         and current.forward.phase is :succeeded(value)
         and identical(given, value)
     }
   }
 
   claim if result is none {
-    (every current in @steps { current.planned.name != name }) or any current in @steps {
-      current.planned.name == name and not has_worked(current.forward)
+    (every current in @steps { current.planned.name != name }) or any i, current in @steps {
+      current.planned.name == name
+        and (not has_worked(current.forward) or is_dropped(@alternatives, i))
     }
   }
 
@@ -399,6 +468,22 @@ pub fn Run.result_of(self, name: Str) -> Result? {
 
 // Returns the step that dropped each alternative, in the plan's order of those steps.
 pub fn Run.drops(self) -> List<Drop> {
+  claim every other in @alternatives {
+    if other.fate is :dropped(by, _) {
+      any drop in result {
+        drop.name == @steps[by.step].planned.name and drop.setback == by.setback
+      }
+    }
+  }
+
+  claim every drop in result {
+    any other in @alternatives {
+      other.fate is :dropped(by, _)
+        and drop.name == @steps[by.step].planned.name
+        and drop.setback == by.setback
+    }
+  }
+
   culprits =
     @alternatives.filter_map(other => if other.fate is :dropped(by, _) { by } else { none })
   culprits

@@ -7,7 +7,28 @@ fn Run.observe(edit self, now: Moment) {
   claim every i, before in old @steps { only_waited(before, @steps[i]) }
   claim every i, before in old @steps { kept_time(before, @steps[i], now) }
   claim if old @cause is not none { @cause == old @cause }
-  claim if old @cause is none and @cause is some(cause) { is_explained(@steps, cause) }
+  claim if old @cause is none and @cause is some(cause) {
+    is_explained(@steps, @alternatives, cause)
+  }
+
+  claim @alternatives.size == old @alternatives.size and every k, was in old @alternatives {
+    @alternatives[k].span == was.span
+      and if was.fate is :kept {
+        @alternatives[k].fate is not :dropped(_, _)
+          and is_doomed_for_a_reason(
+            old @steps,
+            @steps,
+            old @alternatives,
+            k,
+            @alternatives[k].fate,
+          )
+      } else {
+        @alternatives[k].fate == was.fate
+      }
+  }
+
+  claim every current in @steps { current.forward.phase is not :ended(_) }
+  claim if (old self).has_kept_order() { @has_kept_order() }
   claim if (old self).has_new_setback(now) {
     @wakes_left() < (old self).wakes_left()
   } else {
@@ -26,13 +47,20 @@ fn Run.observe(edit self, now: Moment) {
   }
 
   proof fewer_wakes(old @steps, @steps)
+  proof fewer_drops(old @alternatives, @alternatives)
 }
 
 // Sends each action whose turn it is, unless it's in flight, resting or given up on.
 fn Run.send_wanted(edit self, now: Moment) -> List<Command<Action, Result>> {
-  claim @cause == old @cause and forgets_nothing(old @steps, @steps)
+  proved require not has_drop_due(@steps, @alternatives)
+  proved require every current in @steps { current.forward.phase is not :ended(_) }
+  claim @cause == old @cause
+    and @alternatives == old @alternatives
+    and forgets_nothing(old @steps, @steps)
+  claim not has_drop_due(@steps, @alternatives)
+  claim if (old self).has_kept_order() { @has_kept_order() }
   claim every command in result {
-    is_wanted(old @steps, @cause, command.ticket.step, command.ticket.direction)
+    (old self).is_wanted(command.ticket.step, command.ticket.direction)
       and is_on_record(@steps, command)
       and is_just_sent(@steps, command, now)
       and not (old self).is_sent(command.ticket)
@@ -41,7 +69,7 @@ fn Run.send_wanted(edit self, now: Moment) -> List<Command<Action, Result>> {
   claim every index, before in old @steps {
     every direction: Direction {
       (was, after) = (attempts_of(before, direction), attempts_of(@steps[index], direction))
-      if is_wanted(old @steps, @cause, index, direction) and has_rested(was, now) {
+      if (old self).is_wanted(index, direction) and has_rested(was, now) {
         has_command(result, index, direction)
           and after.phase is :awaiting(_)
           and after.made_attempt(was, now)
@@ -51,6 +79,15 @@ fn Run.send_wanted(edit self, now: Moment) -> List<Command<Action, Result>> {
     }
   }
 
+  claim every command in result {
+    if command.ticket.direction is :forward {
+      follows_no_leftovers(@steps, @alternatives, command.ticket.step)
+        and (not (old self).has_kept_order()
+          or doubles_nothing(@steps, @alternatives, command.ticket.step))
+    }
+  }
+
+  claim if has_turned_back(old @steps, @alternatives) { has_turned_back(@steps, @alternatives) }
   claim has_no_repeats(result)
   claim @has_sent_all_due(now)
   claim @wakes_left() <= (old self).wakes_left()
@@ -61,10 +98,15 @@ fn Run.send_wanted(edit self, now: Moment) -> List<Command<Action, Result>> {
   commands = send_due(edit @steps, turns, now)
   prove every i in 0..@steps.size {
     every direction: Direction {
-      if is_wanted(@steps, @cause, i, direction) { is_wanted(old @steps, @cause, i, direction) }
+      if @is_wanted(i, direction) { (old self).is_wanted(i, direction) }
     }
   }
 
+  prove if (old self).has_kept_order() { @has_kept_order() } by {
+    sending_keeps_order(old @steps, @steps, @alternatives)
+  }
+
+  proof sending_leaves_no_leftovers(old self, @steps)
   proof fewer_wakes(old @steps, @steps)
   commands
 }

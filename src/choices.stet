@@ -27,21 +27,50 @@ type Standing =
 fn Alternative.is_dropped(self) -> Bool { @fate is :dropped(_, _) }
 
 fn Run.should_drop(self, alternative: Alternative) -> Bool {
+  require alternative.span.start <= alternative.span.end <= @steps.size
+  claim result == is_droppable(@steps, alternative)
+
   Span { start, end, .. } = alternative.span
   alternative.fate is :doomed(_) and not @steps[start..end].any(other => other.may_forbid_return())
 }
 
 fn Run.is_on_hold(self, alternative: Alternative) -> Bool {
+  require alternative.span.start <= alternative.span.end <= @steps.size
+  claim result == may_yet_drop(@steps, alternative)
+
   Span { start, end, .. } = alternative.span
   alternative.fate is :doomed(_) and not @steps[start..end].any(other => other.forbids_return())
 }
 
-fn Run.has_drops_due(self) -> Bool { @alternatives.any(other => @should_drop(other)) }
+fn Run.has_drops_due(self) -> Bool {
+  claim result == has_drop_due(@steps, @alternatives)
+
+  @alternatives.any(other => @should_drop(other))
+}
 
 fn Run.make_drops(edit self) {
+  claim identical(@steps, old @steps) and @cause == old @cause
+  claim takes_nothing_back(old @alternatives, @alternatives)
+  claim every k, was in old @alternatives {
+    if is_droppable(@steps, was) {
+      @alternatives[k].fate is :dropped(_, _)
+    } else {
+      @alternatives[k] == was
+    }
+  }
+
+  claim not has_drop_due(@steps, @alternatives)
+  claim has_turned_back(@steps, @alternatives) == has_turned_back(@steps, old @alternatives)
+  claim if (old self).has_kept_order() { @has_kept_order() }
+  claim if has_drop_due(@steps, old @alternatives) {
+    @wakes_left() < (old self).wakes_left()
+  } else {
+    identical(self, old self)
+  }
+
   if not @has_drops_due() { return }
 
-  after_turning_back = @has_turned_back(@standings())
+  after_turning_back = @has_turned_back()
   @alternatives = @alternatives.map(other => match other.fate {
     :doomed(by) if @should_drop(other) => Alternative {
       ..other,
@@ -52,6 +81,13 @@ fn Run.make_drops(edit self) {
 }
 
 fn Run.standings(self) -> List<Standing> {
+  claim result.size == @steps.size and every i, standing in result {
+    (standing is :dropped) == is_dropped(@alternatives, i)
+      and (standing is :chosen | :on_hold) == is_chosen(@alternatives, i)
+      and (standing is :on_hold)
+        == (is_chosen(@alternatives, i) and is_held(@steps, @alternatives, i))
+  }
+
   var standings = List.filled(@steps.size, Standing.chosen)
   held = @alternatives.filter_map(other => {
     if @is_on_hold(other) { (other.span.start, other.span.end) } else { none }
@@ -73,13 +109,36 @@ fn Run.standings(self) -> List<Standing> {
 
 // Gives this standing to the steps in any of the ranges. It takes one pass, however they overlap.
 fn mark(edit standings: [Standing], ranges: [(Size, Size)], standing: Standing) {
+  proved require every range in ranges { range.0 <= standings.size }
+  claim every i, was in old standings {
+    standings[i] == if (any range in ranges { range.0 <= i < range.1 }) { standing } else { was }
+  }
+
   if ranges.is_empty() { return }
 
   var ends = List.filled(standings.size + 1, Size(0))
-  for (start, end) in ranges { ends[start] = max(ends[start], end) }
+  for at, (start, end) in ranges {
+    invariant every k in 0..at { ranges[k].1 <= ends[ranges[k].0] }
+    invariant every i, furthest in ends {
+      furthest == 0 or any range in ranges { range.0 == i and range.1 == furthest }
+    }
+
+    ends[start] = max(ends[start], end)
+  }
 
   var reach = 0
   for index in 0..standings.size {
+    invariant every i in 0..index { ends[i] <= reach }
+    invariant reach == 0 or any range in ranges { range.0 < index and range.1 == reach }
+    invariant every i, was in old standings {
+      standings[i]
+        == if i < index and (any range in ranges { range.0 <= i < range.1 }) {
+          standing
+        } else {
+          was
+        }
+    }
+
     reach = max(reach, ends[index])
     if index < reach { standings[index] = standing }
   }
@@ -87,6 +146,18 @@ fn mark(edit standings: [Standing], ranges: [(Size, Size)], standing: Standing) 
 
 // Dooms the innermost of the alternatives around this step. Returns false if there's none.
 fn doom_around(edit alternatives: [Alternative], given_up: GivenUp) -> Bool {
+  claim result == has_fallback(old alternatives, given_up.step)
+  claim every k, was in old alternatives {
+    is_doomed = was.fate is :kept and is_innermost(old alternatives, k, given_up.step)
+    alternatives[k] == if is_doomed { Alternative { ..was, fate: :doomed(given_up) } } else { was }
+  }
+
+  claim if result {
+    any other in alternatives {
+      is_inside(other.span, given_up.step) and other.fate is not :kept
+    }
+  }
+
   edit innermost =
     alternatives.first_where(other => other.span.holds(given_up.step)) else return false
 

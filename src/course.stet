@@ -16,17 +16,27 @@ pub table Course | direction: Direction {
 }
 
 fn Run.course(self) -> Course {
+  claim (result is :halted) == is_contradicted(@steps, @alternatives)
+  claim (result is :backward) == (@cause is not none and can_turn_back(@steps))
+  claim if result is not :halted {
+    (result is :forward) == (@cause is none or has_passed_return(@steps))
+  }
+
+  claim if result is :forward | :undecided { not has_turned_back(@steps, @alternatives) }
+
   if not @may_be_past_return() {
     return if @cause is none { :forward } else { :backward }
   }
 
-  standings = @standings()
-  if @has_turned_back(standings) or @has_dropped_a_return(standings) { return :halted }
+  if @has_turned_back() or @has_dropped_a_return() { return :halted }
   if @cause is none or @is_past_return() { :forward } else { :undecided }
 }
 
 // Whether a compensation has been sent, other than to unwind a dropped alternative.
-fn Run.has_turned_back(self, standings: [Standing]) -> Bool {
+fn Run.has_turned_back(self) -> Bool {
+  claim result == has_turned_back(@steps, @alternatives)
+
+  standings = @standings()
   for index, current in @steps {
     if current.backward.sent > 0 and standings[index] is not :dropped { return true }
   }
@@ -35,7 +45,11 @@ fn Run.has_turned_back(self, standings: [Standing]) -> Bool {
 }
 
 // Whether a point of no return may have worked, though it's in a dropped alternative.
-fn Run.has_dropped_a_return(self, standings: [Standing]) -> Bool {
+fn Run.has_dropped_a_return(self) -> Bool {
+  claim result
+    == any i, subject in @steps { may_be_final(subject) and is_dropped(@alternatives, i) }
+
+  standings = @standings()
   for index, current in @steps {
     if standings[index] is :dropped and current.may_forbid_return() { return true }
   }
@@ -52,10 +66,10 @@ data Turn { step: Size, direction: Direction }
 
 // Returns the actions whose turn it is, including any that are between attempts or have given up.
 fn Run.turns(self) -> List<Turn> {
-  claim every turn in result { is_wanted(@steps, @cause, turn.step, turn.direction) }
+  claim every turn in result { @is_wanted(turn.step, turn.direction) }
   claim every step in 0..@steps.size {
     every direction: Direction {
-      if is_wanted(@steps, @cause, step, direction) { result.has(Turn { step, direction }) }
+      if @is_wanted(step, direction) { result.has(Turn { step, direction }) }
     }
   }
 
@@ -74,9 +88,27 @@ fn Run.turns(self) -> List<Turn> {
 // dropped ones that are unwound. Of those on hold, it only has a point of no return that's in
 // doubt.
 fn Run.ready_to_do(self) -> List<Turn> {
+  claim every turn in result {
+    turn.step < @steps.size
+      and turn.direction is :forward
+      and is_free_to_do(@steps, @alternatives, turn.step)
+  }
+
+  claim every step in 0..@steps.size {
+    if is_free_to_do(@steps, @alternatives, step) { result.has(Turn { step, direction: :forward }) }
+  }
+
   standings = @standings()
   var ready = List<Turn>(), lowest_unfinished = Int.max_value()
   for index, current in @steps {
+    invariant every i in 0..index {
+      not holds_up_do(@steps, @alternatives, i) or @steps[i].planned.rank >= lowest_unfinished
+    }
+
+    invariant lowest_unfinished == Int.max_value() or any i in 0..index {
+      holds_up_do(@steps, @alternatives, i) and @steps[i].planned.rank == lowest_unfinished
+    }
+
     standing = standings[index]
     if not current.is_settled(standing) and current.planned.rank <= lowest_unfinished {
       is_needed = standing is :chosen or (standing is :on_hold and current.may_forbid_return())
@@ -91,16 +123,42 @@ fn Run.ready_to_do(self) -> List<Turn> {
 // Returns the steps that are ready to undo as far as some dropped alternative is concerned. A step
 // that's in several may be listed for each.
 fn Run.ready_to_unwind(self) -> List<Turn> {
+  claim every turn in result {
+    turn.step < @steps.size
+      and turn.direction is :backward
+      and is_next_to_unwind(@steps, @alternatives, turn.step)
+  }
+
+  claim every step in 0..@steps.size {
+    if is_next_to_unwind(@steps, @alternatives, step) {
+      result.has(Turn { step, direction: :backward })
+    }
+  }
+
   if not @alternatives.any(other => other.is_dropped()) { return [] }
 
   // Skipping the unwound steps saves looking at them again for each alternative around them.
   var next_to_unwind = List.filled(@steps.size + 1, Size(@steps.size))
   for index, current in reverse @steps {
+    invariant every i in index..=@steps.size {
+      i <= next_to_unwind[i] and every j in i..@steps.size {
+        if j < next_to_unwind[i] { not holds_up_undo(@steps[j]) }
+      }
+    }
+
     next_to_unwind[index] = if current.is_unwound() { next_to_unwind[index + 1] } else { index }
   }
 
   var ready = List<Turn>()
-  for other in @alternatives {
+  for at, other in @alternatives {
+    invariant every seen in @alternatives[..at] {
+      every step in seen.span.start..seen.span.end {
+        if seen.fate is :dropped(_, _) and is_next_to_undo(@steps, step, seen.span.end) {
+          ready.has(Turn { step, direction: :backward })
+        }
+      }
+    }
+
     first = next_to_unwind[other.span.start]
     if other.is_dropped() and first < other.span.end {
       ready.append(ready_to_undo(@steps, first, other.span.end))
@@ -119,9 +177,26 @@ fn ready_to_undo<Action: Owned, Result: Owned>(
   end: Size,
 ) -> List<Turn> {
   require start <= end <= steps.size
+  claim every turn in result {
+    start <= turn.step < end
+      and turn.direction is :backward
+      and is_next_to_undo(steps, turn.step, end)
+  }
+
+  claim every step in start..end {
+    if is_next_to_undo(steps, step, end) { result.has(Turn { step, direction: :backward }) }
+  }
 
   var ready = List<Turn>(), highest_remaining = Int.min_value()
   for index in reverse start..end {
+    invariant every i in index..end {
+      not holds_up_undo(steps[i]) or steps[i].planned.rank <= highest_remaining
+    }
+
+    invariant highest_remaining == Int.min_value() or any i in index..end {
+      holds_up_undo(steps[i]) and steps[i].planned.rank == highest_remaining
+    }
+
     current = steps[index]
     if not current.is_unwound() and current.planned.rank >= highest_remaining {
       if not current.is_in_flight() { ready.push(Turn { step: index, direction: :backward }) }

@@ -36,20 +36,222 @@ proof fn fewer_wakes<Action: Owned, Result: Owned>(
   }
 }
 
+// The same goes for the alternatives that could still be dropped.
+proof fn fewer_drops(before: [Alternative], after: [Alternative]) {
+  require after.size == before.size
+  require every k, was in before {
+    if was.fate is :dropped(_, _) { after[k].fate is :dropped(_, _) }
+  }
+
+  claim drops_left(after) <= drops_left(before)
+  claim if (any k, was in before {
+    was.fate is not :dropped(_, _) and after[k].fate is :dropped(_, _)
+  }) {
+    drops_left(after) < drops_left(before)
+  }
+
+  if before.size > 0 {
+    fewer_drops(before[..before.size - 1], after[..after.size - 1])
+  }
+}
+
 // If there's work left and nothing is in flight, it's some step's turn.
 proof fn something_is_wanted<Action: Owned + Copy, Result: Owned + Copy>(run: Run<Action, Result>) {
-  claim if (any subject in run.steps { not has_worked(subject.forward) }) {
-    any index in 0..run.steps.size { is_next_to_do(run.steps, index) }
+  require run.has_kept_order() and not is_contradicted(run.steps, run.alternatives)
+  require not has_drop_due(run.steps, run.alternatives)
+  require every subject in run.steps { not is_awaited(subject) }
+  require if run.cause is not none and can_turn_back(run.steps) {
+    any subject in run.steps { remains(subject) }
+  } else {
+    (run.cause is not none and not has_passed_return(run.steps))
+      or any i in 0..run.steps.size { holds_up_do(run.steps, run.alternatives, i) }
   }
 
-  claim if (any subject in run.steps { remains(subject) })
-      and (every subject in run.steps { not is_awaited(subject) }) {
-    any index in 0..run.steps.size { is_next_to_undo(run.steps, index) }
+  claim any index in 0..run.steps.size {
+    run.is_wanted(index, :forward) or run.is_wanted(index, :backward)
   }
 
-  claim every index, subject in run.steps {
-    if run.has_kept_order() and may_be_final(subject) and not has_worked(subject.forward) {
-      is_next_to_do(run.steps, index)
+  (steps, alternatives) = (run.steps, run.alternatives)
+  if run.cause is not none and can_turn_back(steps) {
+    first = steps.find_where(subject => remains(subject)) else return
+    prove run.is_wanted(last_remaining(steps, first, steps.size), :backward)
+    return
+  }
+
+  for_unwinding =
+    range_list(0, steps.size).first_where(i => is_dropped(alternatives, i) and remains(steps[i]))
+  if for_unwinding is some(first) {
+    around = alternatives.first_where(
+      other => is_inside(other.span, first) and other.fate is :dropped(_, _)
+    ) else return
+    last = last_remaining(steps, first, around.span.end)
+    prove is_next_to_unwind(steps, alternatives, last)
+    prove run.is_wanted(last, :backward)
+    return
+  }
+
+  prove every i in 0..steps.size { not (is_dropped(alternatives, i) and remains(steps[i])) }
+  if steps.find_where(subject => may_be_final(subject) and not is_final(subject)) is some(doubted) {
+    prove steps[doubted].forward.sent > 0 and is_chosen(alternatives, doubted)
+    prove is_next_to_do(steps, alternatives, doubted)
+    prove is_free_to_do(steps, alternatives, doubted)
+    prove run.is_wanted(doubted, :forward)
+    return
+  }
+
+  prove every subject in steps {
+    if may_be_final(subject) { is_final(subject) }
+  }
+
+  prove every other in alternatives { not may_yet_drop(steps, other) }
+  next = range_list(0, steps.size).find_where(i => holds_up_do(steps, alternatives, i)) else return
+  prove is_next_to_do(steps, alternatives, next)
+  prove is_free_to_do(steps, alternatives, next)
+  prove run.is_wanted(next, :forward)
+}
+
+// Returns the last step before `end` that remains, if the one at `first` does.
+spec fn last_remaining<Action: Owned, Result: Owned>(
+  steps: [Step<Action, Result>],
+  first: Int,
+  end: Int,
+) -> Int {
+  claim if 0 <= first < end <= steps.size and remains(steps[first]) {
+    first <= result < end
+      and remains(steps[result])
+      and every i in result + 1..end { not remains(steps[i]) }
+  }
+
+  if end <= first or first < 0 or end > steps.size { return first }
+  if remains(steps[end - 1]) { end - 1 } else { last_remaining(steps, first, end - 1) }
+}
+
+// If nothing has been sent or heard, the run is heading the same way and no action loses its turn.
+proof fn no_news_keeps_turns<Action: Owned, Result: Owned>(
+  before: [Step<Action, Result>],
+  after: [Step<Action, Result>],
+  alternatives: [Alternative],
+) {
+  require forgets_nothing(before, after)
+  require every i, was in before {
+    after[i].forward.in_doubt == was.forward.in_doubt
+      and after[i].backward.sent == was.backward.sent
+      and (is_awaited(was) or not is_awaited(after[i]))
+  }
+
+  claim can_turn_back(after) == can_turn_back(before)
+  claim has_passed_return(after) == has_passed_return(before)
+  claim has_turned_back(after, alternatives) == has_turned_back(before, alternatives)
+  claim is_contradicted(after, alternatives) == is_contradicted(before, alternatives)
+  claim has_drop_due(after, alternatives) == has_drop_due(before, alternatives)
+  claim every i in 0..before.size {
+    is_held(after, alternatives, i) == is_held(before, alternatives, i)
+  }
+
+  claim every i in 0..before.size {
+    if is_free_to_do(before, alternatives, i) { is_free_to_do(after, alternatives, i) }
+  }
+
+  claim every i in 0..before.size {
+    if is_next_to_undo(before, i, before.size) { is_next_to_undo(after, i, after.size) }
+  }
+
+  claim every i in 0..before.size {
+    if is_next_to_unwind(before, alternatives, i) { is_next_to_unwind(after, alternatives, i) }
+  }
+
+  prove every i, was in before {
+    remains(after[i]) == remains(was)
+      and may_be_final(after[i]) == may_be_final(was)
+      and is_final(after[i]) == is_final(was)
+  }
+
+  prove every other in alternatives { may_yet_drop(after, other) == may_yet_drop(before, other) }
+}
+
+// Sending actions whose turn it is keeps the order.
+proof fn sending_keeps_order<Action: Owned, Result: Owned>(
+  before: [Step<Action, Result>],
+  after: [Step<Action, Result>],
+  alternatives: [Alternative],
+) {
+  require every other in alternatives { other.span.end <= other.span.choice_end }
+  require every subject in before { not may_be_final(subject) or remains(subject) }
+  require is_laid_out(before, alternatives) and has_sent_in_order(before, alternatives)
+  require has_passed_no_drop(before, alternatives) and not has_drop_due(before, alternatives)
+  require every subject in before { subject.forward.phase is not :ended(_) }
+  require forgets_nothing(before, after)
+  require every i, was in before {
+    identical(after[i].forward, was.forward) or is_next_to_do(before, alternatives, i)
+  }
+
+  claim has_sent_in_order(after, alternatives)
+  claim has_passed_no_drop(after, alternatives)
+
+  prove every later in 0..before.size {
+    every earlier in 0..later {
+      follows(after, later, earlier) == follows(before, later, earlier)
     }
+  }
+
+  // A drop that's waiting has a point of no return in doubt, which holds up all that's after its
+  // choice.
+  prove every other in alternatives {
+    if may_yet_drop(before, other) {
+      any i in 0..before.size {
+        is_inside(other.span, i) and holds_up_do(before, alternatives, i)
+      }
+    }
+  }
+}
+
+// When it's the turn of a step's action, nothing's sent for the dropped steps before it.
+proof fn sending_leaves_no_leftovers<Action: Owned + Copy, Result: Owned + Copy>(
+  before: Run<Action, Result>,
+  after: [Step<Action, Result>],
+) {
+  require forgets_nothing(before.steps, after)
+  require every i, was in before.steps {
+    identical(after[i], was) or before.is_wanted(i, :forward) or before.is_wanted(i, :backward)
+  }
+
+  claim every index in 0..after.size {
+    if before.is_wanted(index, :forward) {
+      follows_no_leftovers(after, before.alternatives, index)
+        and (not before.has_kept_order() or doubles_nothing(after, before.alternatives, index))
+    }
+  }
+
+  prove every i, was in before.steps {
+    if is_dropped(before.alternatives, i) and not holds_up_undo(was) { identical(after[i], was) }
+  }
+}
+
+// An action whose turn it is was already safe to send, before the run had acted on the time.
+proof fn turns_are_safe<Action: Owned + Copy, Result: Owned + Copy>(
+  before: [Step<Action, Result>],
+  run: Run<Action, Result>,
+) {
+  require run.steps.size == before.size
+    and every i, was in before { only_waited(was, run.steps[i]) }
+
+  claim every index in 0..before.size {
+    if run.is_wanted(index, :forward) {
+      may_do(before, run.alternatives, index)
+        and may_go_forward(before, run.cause, index)
+        and (not is_held(before, run.alternatives, index) or may_be_final(before[index]))
+    }
+  }
+
+  claim every index in 0..before.size {
+    if run.is_wanted(index, :backward) {
+      (run.cause is not none and may_undo(before, index))
+        or may_unwind(before, run.alternatives, index)
+    }
+  }
+
+  no_news_keeps_turns(before, run.steps, run.alternatives)
+  prove every i, was in before {
+    remains(run.steps[i]) == remains(was) and may_be_final(run.steps[i]) == may_be_final(was)
   }
 }

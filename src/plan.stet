@@ -29,6 +29,7 @@ pub type Plan<Action: Owned> {
 }
   claim every planned in @steps { @lowest_rank <= planned.rank < @lowest_rank + @steps.size }
   claim -@steps.size <= @lowest_rank <= 0
+  claim every span in @alternatives { is_ranked_as_a_choice(@steps, span) }
 
 // A step that the action `undo` compensates for. That has the step's own policy unless it's given
 // another.
@@ -72,11 +73,14 @@ pub fn point_of_no_return<Action: Owned>(
 // Each of these starts once all those before it have succeeded.
 pub fn sequence<Action: Owned>(take plans: List<Plan<Action>>) -> Plan<Action> {
   claim is_group(result.steps, old plans, in_turn: true)
+  claim every k in 0..=old plans.size { is_split_at(result.steps, start_of(old plans, k)) }
 
   var whole = Plan<Action> {}
   for at, plan in take plans {
     // So far, it's the sequence of the plans before this one.
     invariant is_group(whole.steps, (old plans)[..at], in_turn: true)
+    invariant whole.steps.size == start_of(old plans, at)
+    invariant every k in 0..=at { is_split_at(whole.steps, start_of(old plans, k)) }
 
     spec before = whole.steps
     whole.add_after(plan)
@@ -106,9 +110,14 @@ pub fn parallel<Action: Owned>(take branches: List<Plan<Action>>) -> Plan<Action
 // These are tried one at a time, until one has wholly succeeded. Giving up on a step of any but the
 // last drops that alternative, and the next starts once it has been unwound.
 pub fn choice<Action: Owned>(take alternatives: List<Plan<Action>>) -> Plan<Action> {
+  claim is_group(result.steps, old alternatives, in_turn: true)
+
   sizes = alternatives.map(alternative => alternative.steps.size)
   var whole = sequence(alternatives), start = 0
+  spec ranked = whole.steps
   for at in 1..sizes.size {
+    invariant identical(whole.steps, ranked) and start == start_of(old alternatives, at - 1)
+
     end = start + sizes[at - 1]
     whole.alternatives.push(Span { start, end, choice_end: whole.steps.size })
     start = end
@@ -198,6 +207,27 @@ spec fn is_only_step<Action: Owned>(
 // Whether the step at `later` has to wait for the one at `earlier`.
 spec fn waits_for<Action: Owned>(steps: [PlannedStep<Action>], later: Int, earlier: Int) -> Bool {
   0 <= earlier < later < steps.size and steps[earlier].rank < steps[later].rank
+}
+
+// Every step from this place on waits for every step before it.
+spec fn is_split_at<Action: Owned>(steps: [PlannedStep<Action>], place: Int) -> Bool {
+  0 <= place <= steps.size and every earlier in 0..place {
+    every later in place..steps.size { steps[earlier].rank < steps[later].rank }
+  }
+}
+
+// The later alternatives wait for this one, and a step after its choice waits for all or none of
+// them.
+spec fn is_ranked_as_a_choice<Action: Owned>(steps: [PlannedStep<Action>], span: Span) -> Bool {
+  span.start <= span.end <= span.choice_end <= steps.size
+    and (every earlier in span.start..span.end {
+      every later in span.end..span.choice_end { steps[earlier].rank < steps[later].rank }
+    })
+    and every earlier in span.start..span.choice_end {
+      every later in span.choice_end..steps.size {
+        (steps[earlier].rank < steps[later].rank) == (steps[span.start].rank < steps[later].rank)
+      }
+    }
 }
 
 // Returns where the steps of `parts[k]` begin in a group that's made of `parts`.

@@ -38,47 +38,88 @@ spec fn follows<Action: Owned, Result: Owned>(
   0 <= earlier < later < steps.size and steps[earlier].planned.rank < steps[later].planned.rank
 }
 
-spec fn is_inside(span: Span, index: Int) -> Bool { span.start <= index and index < span.end }
-
-// The step is in an alternative that has been dropped.
-spec fn is_dropped(alternatives: [Alternative], index: Int) -> Bool {
-  any other in alternatives {
-    is_inside(other.span, index) and other.fate is :dropped(_, _)
-  }
+// The step is chosen and hasn't succeeded, or is dropped and hasn't been unwound.
+spec fn holds_up_do<Action: Owned, Result: Owned>(
+  steps: [Step<Action, Result>],
+  alternatives: [Alternative],
+  index: Int,
+) -> Bool {
+  0 <= index < steps.size
+    and if is_dropped(alternatives, index) {
+      holds_up_undo(steps[index])
+    } else {
+      not is_in_reserve(alternatives, index) and not has_worked(steps[index].forward)
+    }
 }
 
 spec fn is_next_to_do<Action: Owned, Result: Owned>(
   steps: [Step<Action, Result>],
+  alternatives: [Alternative],
   index: Int,
 ) -> Bool {
-  0 <= index < steps.size and not has_worked(steps[index].forward) and every i in 0..steps.size {
-    if follows(steps, index, i) { has_worked(steps[i].forward) }
-  }
+  0 <= index < steps.size
+    and is_chosen(alternatives, index)
+    and not has_worked(steps[index].forward)
+    and every i in 0..steps.size {
+      if follows(steps, index, i) { not holds_up_do(steps, alternatives, i) }
+    }
 }
 
+// It's this step's turn to be undone, as far as the steps before `end` are concerned.
 spec fn is_next_to_undo<Action: Owned, Result: Owned>(
   steps: [Step<Action, Result>],
   index: Int,
+  end: Int,
 ) -> Bool {
   0 <= index < steps.size
     and remains(steps[index])
     and not is_awaited(steps[index])
     and every i in 0..steps.size {
-      if follows(steps, i, index) { not holds_up_undo(steps[i]) }
+      if i < end and follows(steps, i, index) { not holds_up_undo(steps[i]) }
     }
 }
 
-spec fn may_do<Action: Owned, Result: Owned>(steps: [Step<Action, Result>], index: Int) -> Bool {
-  is_next_to_do(steps, index) and every other in steps { other.backward.sent == 0 }
+spec fn may_do<Action: Owned, Result: Owned>(
+  steps: [Step<Action, Result>],
+  alternatives: [Alternative],
+  index: Int,
+) -> Bool {
+  opaque
+
+  0 <= index < steps.size
+    and is_chosen(alternatives, index)
+    and not has_worked(steps[index].forward)
+    and (every i in 0..steps.size {
+      if follows(steps, index, i) and is_chosen(alternatives, i) { has_worked(steps[i].forward) }
+    })
+    and not has_turned_back(steps, alternatives)
+    and not is_contradicted(steps, alternatives)
 }
 
 spec fn may_undo<Action: Owned, Result: Owned>(steps: [Step<Action, Result>], index: Int) -> Bool {
-  0 <= index < steps.size
-    and remains(steps[index])
-    and (every i in 0..steps.size {
-      if follows(steps, i, index) { not remains(steps[i]) }
-    })
-    and can_turn_back(steps)
+  opaque
+
+  is_last_remaining(steps, index, steps.size) and can_turn_back(steps)
+}
+
+// The step remains, and none before `end` that follows it does.
+spec fn is_last_remaining<Action: Owned, Result: Owned>(
+  steps: [Step<Action, Result>],
+  index: Int,
+  end: Int,
+) -> Bool {
+  0 <= index < steps.size and remains(steps[index]) and every i in 0..steps.size {
+    if i < end and follows(steps, i, index) { not remains(steps[i]) }
+  }
+}
+
+// Every choice is done, every other step has succeeded, and every dropped alternative is unwound.
+spec fn is_all_done<Action: Owned, Result: Owned>(
+  steps: [Step<Action, Result>],
+  alternatives: [Alternative],
+) -> Bool {
+  not has_turned_back(steps, alternatives)
+    and every i in 0..steps.size { not holds_up_do(steps, alternatives, i) }
 }
 
 // No point of no return may have been passed.
@@ -89,9 +130,12 @@ spec fn can_turn_back<Action: Owned, Result: Owned>(steps: [Step<Action, Result>
 }
 
 spec fn has_passed_return<Action: Owned, Result: Owned>(steps: [Step<Action, Result>]) -> Bool {
-  any other in steps {
-    other.planned.undo is :impossible and has_worked(other.forward)
-  }
+  any other in steps { is_final(other) }
+}
+
+// The step is a point of no return that has been passed.
+spec fn is_final<Action: Owned, Result: Owned>(subject: Step<Action, Result>) -> Bool {
+  subject.planned.undo is :impossible and has_worked(subject.forward)
 }
 
 // The step is a point of no return that may have been passed.
@@ -110,26 +154,46 @@ spec fn may_go_forward<Action: Owned, Result: Owned>(
     or (steps.get(index) is some(subject) and may_be_final(subject))
 }
 
-// It's the turn of this step's action or compensation, and the run is heading that way.
-spec fn is_wanted<Action: Owned, Result: Owned>(
+// It's this step's turn, and no drop that's waiting stands in the way of its action.
+spec fn is_free_to_do<Action: Owned, Result: Owned>(
   steps: [Step<Action, Result>],
-  cause: Cause?,
+  alternatives: [Alternative],
   index: Int,
-  direction: Direction,
 ) -> Bool {
-  match direction {
-    :forward => may_do(steps, index) and may_go_forward(steps, cause, index)
-    :backward => cause is not none and can_turn_back(steps) and is_next_to_undo(steps, index)
+  opaque
+
+  is_next_to_do(steps, alternatives, index)
+    and (not is_held(steps, alternatives, index) or may_be_final(steps[index]))
+}
+
+// It's the turn of this step's action or compensation, and the run or its alternative is heading
+// that way.
+spec fn Run.is_wanted(self, index: Int, direction: Direction) -> Bool {
+  0 <= index < @steps.size and not is_contradicted(@steps, @alternatives) and match direction {
+    :forward =>
+      is_free_to_do(@steps, @alternatives, index) and may_go_forward(@steps, @cause, index)
+    :backward => {
+      is_next_to_unwind(@steps, @alternatives, index)
+        or (@cause is not none
+          and can_turn_back(@steps)
+          and is_next_to_undo(@steps, index, @steps.size))
+    }
   }
 }
 
-// The cause names a step that has been given up on, and says why.
+// The cause names a step that has been given up on and has no fallback, and says why.
 spec fn is_explained<Action: Owned, Result: Owned>(
   steps: [Step<Action, Result>],
+  alternatives: [Alternative],
   cause: Cause,
 ) -> Bool {
-  cause is :gave_up(name, setback) and any other in steps {
-    other.planned.name == name and other.forward.phase is :given_up(last) and last == setback
+  opaque
+
+  cause is :gave_up(name, setback) and any i, other in steps {
+    other.planned.name == name
+      and other.forward.phase is :given_up(last)
+      and last == setback
+      and not has_fallback(alternatives, i)
   }
 }
 
@@ -237,6 +301,7 @@ pub spec fn Run.took_in(
   outcome: Outcome<Result>,
 ) -> Bool {
   @cause == before.cause
+    and @alternatives == before.alternatives
     and @steps.size == before.steps.size
     and every index, subject in before.steps {
       identical(@steps[index].planned, subject.planned) and every direction: Direction {
@@ -279,12 +344,30 @@ pub spec fn Run.may_have_passed(self, index: Int) -> Bool {
 
 pub spec fn Run.has_passed_any(self) -> Bool { has_passed_return(@steps) }
 
+spec fn Run.has_completed(self) -> Bool {
+  not @can_go_on()
+    and (@cause is none or has_passed_return(@steps))
+    and is_all_done(@steps, @alternatives)
+}
+
+spec fn Run.is_to_do(self, index: Int) -> Bool {
+  @steps.get(index) is some(subject)
+    and is_chosen(@alternatives, index)
+    and not is_finished(subject)
+}
+
+spec fn Run.is_to_undo(self, index: Int, course: Course) -> Bool {
+  @steps.get(index) is some(subject)
+    and remains(subject)
+    and (course is not :forward or is_dropped(@alternatives, index))
+}
+
 // The blocker describes an action that's wanted, but has been given up on.
 spec fn Run.is_blocked_by(self, blocker: Blocker) -> Bool {
   ticket = blocker.ticket
   subject = @steps.get(ticket.step) else return false
   attempts = attempts_of(subject, ticket.direction)
-  is_wanted(@steps, @cause, ticket.step, ticket.direction)
+  @is_wanted(ticket.step, ticket.direction)
     and blocker.name == subject.planned.name
     and ticket.attempt == attempts.sent
     and attempts.phase is :given_up(setback)
@@ -300,19 +383,53 @@ spec fn Run.names_its_doubts(self, blocker: Blocker) -> Bool {
     and every i, attempt in doubts { blocker.in_doubt[i] == Ticket { ..last, attempt } }
 }
 
-// No step has been sent ahead of those that it follows. This isn't a claim on the type, since
-// loading a run would then have to compare every pair of steps.
+// No step has been sent ahead of those that it follows, or of an earlier alternative. This isn't a
+// claim on the type, since loading a run would then have to compare every pair of steps.
 pub spec fn Run.has_kept_order(self) -> Bool {
-  every later, subject in @steps {
-    every earlier in 0..later {
-      if subject.forward.sent > 0 and follows(@steps, later, earlier) {
-        has_worked(@steps[earlier].forward)
+  is_laid_out(@steps, @alternatives)
+    and has_sent_in_order(@steps, @alternatives)
+    and has_passed_no_drop(@steps, @alternatives)
+}
+
+spec fn has_sent_in_order<Action: Owned, Result: Owned>(
+  steps: [Step<Action, Result>],
+  alternatives: [Alternative],
+) -> Bool {
+  opaque
+
+  every later, subject in steps {
+    if subject.forward.sent > 0 {
+      not is_in_reserve(alternatives, later) and every earlier in 0..later {
+        if follows(steps, later, earlier) {
+          steps[earlier].forward.phase is not :awaiting(_) | :ended(_)
+            and (has_worked(steps[earlier].forward) or not is_chosen(alternatives, earlier))
+        }
       }
     }
   }
 }
 
-// Compensation has begun, and yet a point of no return may have been passed.
-spec fn is_contradicted<Action: Owned, Result: Owned>(steps: [Step<Action, Result>]) -> Bool {
-  not can_turn_back(steps) and any other in steps { other.backward.sent > 0 }
+// A compensation has been sent for a step that wasn't then in a dropped alternative.
+spec fn has_turned_back<Action: Owned, Result: Owned>(
+  steps: [Step<Action, Result>],
+  alternatives: [Alternative],
+) -> Bool {
+  opaque
+
+  (any i, subject in steps {
+    subject.backward.sent > 0 and not is_dropped(alternatives, i)
+  }) or any other in alternatives { other.fate is :dropped(_, true) }
 }
+
+// A point of no return may have been passed, and yet the run has turned back or has dropped it.
+spec fn is_contradicted<Action: Owned, Result: Owned>(
+  steps: [Step<Action, Result>],
+  alternatives: [Alternative],
+) -> Bool {
+  opaque
+
+  (not can_turn_back(steps) and has_turned_back(steps, alternatives))
+    or any i, subject in steps { may_be_final(subject) and is_dropped(alternatives, i) }
+}
+
+pub spec fn Run.is_dropped(self, index: Int) -> Bool { is_dropped(@alternatives, index) }

@@ -57,37 +57,44 @@ pub Stuck is Shown {
 
 pub fn Run.status(self) -> Status {
   spec is_turning_back = @cause is not none and can_turn_back(@steps)
-  spec is_all_done = every current in @steps { is_finished(current) }
   spec is_all_undone = every current in @steps { not remains(current) }
 
   // A run that can't go on has finished one way or the other, or else says that it's stuck.
   claim (result is :running) == (@can_go_on() and not is_turning_back)
   claim (result is :compensating) == (@can_go_on() and is_turning_back)
-  claim (result is :completed) == (not @can_go_on() and not is_turning_back and is_all_done)
+  claim (result is :completed) == @has_completed()
   claim (result is :aborted) == (not @can_go_on() and is_turning_back and is_all_undone)
 
-  // A stuck run names every step that remains, unless it has to go forward.
-  claim if result is :stuck(stuck) {
-    if stuck.course is :forward {
-      has_passed_return(@steps) or @cause is none
-    } else {
-      every current in @steps {
-        if remains(current) { stuck.to_undo.has(current.planned.name) }
-      }
+  // A completed run has compensated all that its dropped alternatives may have done, and nothing
+  // else.
+  claim if result is :completed {
+    every i, current in @steps {
+      if is_dropped(@alternatives, i) { not remains(current) } else { current.backward.sent == 0 }
     }
+  }
+
+  // A stuck run names every step that remains. If it has to go forward, it names just the dropped
+  // ones.
+  claim if result is :stuck(stuck) {
+    (stuck.course is not :forward or has_passed_return(@steps) or @cause is none)
+      and (every i, current in @steps {
+        if @is_to_undo(i, stuck.course) { stuck.to_undo.has(current.planned.name) }
+      })
+      and every name in stuck.to_undo {
+        any i, current in @steps {
+          current.planned.name == name and @is_to_undo(i, stuck.course)
+        }
+      }
   }
 
   // It names every step that's still to be done, unless it's going backward, and no others.
   claim if result is :stuck(stuck) {
     (stuck.course is :backward) == is_turning_back
-      and (is_turning_back or every current in @steps {
-        if not is_finished(current) { stuck.to_do.has(current.planned.name) }
+      and (is_turning_back or every i, current in @steps {
+        if @is_to_do(i) { stuck.to_do.has(current.planned.name) }
       })
       and (every name in stuck.to_do {
-        any current in @steps { current.planned.name == name and not is_finished(current) }
-      })
-      and (every name in stuck.to_undo {
-        any current in @steps { current.planned.name == name and remains(current) }
+        any i, current in @steps { current.planned.name == name and @is_to_do(i) }
       })
   }
 
@@ -95,7 +102,7 @@ pub fn Run.status(self) -> Status {
   claim if result is :stuck(stuck) {
     (every blocker in stuck.blockers { @is_blocked_by(blocker) })
       and every index in 0..@steps.size {
-        if is_wanted(@steps, @cause, index, stuck.course.direction) {
+        if @is_wanted(index, :forward) or @is_wanted(index, :backward) {
           any blocker in stuck.blockers { blocker.ticket.step == index }
         }
       }
@@ -109,7 +116,7 @@ pub fn Run.status(self) -> Status {
 
   // There's always one to deal with, unless the run has been told contradictory things.
   claim if result is :stuck(stuck) {
-    (stuck.course is :halted) == is_contradicted(@steps)
+    (stuck.course is :halted) == is_contradicted(@steps, @alternatives)
       and (stuck.course is not :undecided or not has_passed_return(@steps))
       and (stuck.course is :halted or not @has_kept_order() or stuck.blockers.size > 0)
   }
@@ -122,10 +129,11 @@ pub fn Run.status(self) -> Status {
   if @is_completed() { return :completed }
   if course is :backward and not @steps.any(other => other.is_in_effect()) { return :aborted }
 
-  proof something_is_wanted(self)
-  prove course is :halted
-    or not @has_kept_order()
-    or any index in 0..@steps.size { is_wanted(@steps, @cause, index, course.direction) }
+  prove if course is not :halted and @has_kept_order() {
+    any index in 0..@steps.size { @is_wanted(index, :forward) or @is_wanted(index, :backward) }
+  } by {
+    something_is_wanted(self)
+  }
 
   standings = @standings()
   to_do = names_where(@steps, (index, other) => {
@@ -140,6 +148,8 @@ pub fn Run.status(self) -> Status {
 }
 
 fn Run.is_completed(self) -> Bool {
+  claim result == @has_completed()
+
   standings = @standings()
   for index, current in @steps {
     if not current.is_settled(standings[index]) { return false }
@@ -152,7 +162,7 @@ fn Run.blockers(self) -> List<Blocker> {
   claim every blocker in result { @is_blocked_by(blocker) and @names_its_doubts(blocker) }
   claim every index in 0..@steps.size {
     every direction: Direction {
-      if is_wanted(@steps, @cause, index, direction)
+      if @is_wanted(index, direction)
           and attempts_of(@steps[index], direction).phase is :given_up(_) {
         any blocker in result { blocker.ticket.step == index }
       }
@@ -161,6 +171,12 @@ fn Run.blockers(self) -> List<Blocker> {
 
   var turns = @turns().sorted_by(turn => turn.step)
   turns.dedup()
+  prove every step in 0..@steps.size {
+    every direction: Direction {
+      if @is_wanted(step, direction) { turns.has(Turn { step, direction }) }
+    }
+  }
+
   turns.filter_map(turn => {
     Turn { step: index, direction } = turn
     wanted = @steps[index].progress(direction)
@@ -171,7 +187,7 @@ fn Run.blockers(self) -> List<Blocker> {
   })
 }
 
-fn names_where<Action: Owned, Result: Owned>(
+inline fn names_where<Action: Owned, Result: Owned>(
   steps: [Step<Action, Result>],
   matches: fn(Size, Step<Action, Result>) -> Bool,
 ) -> List<Text> {
@@ -191,7 +207,7 @@ pub fn Run.wake_at(self, now: Moment) -> Moment? {
   // It's the first time at which something is due.
   claim if result is some(wake) { @is_due(wake) }
   claim if result is some(wake) {
-    any index in 0..@steps.size {
+    (wake == now and has_drop_due(@steps, @alternatives)) or any index in 0..@steps.size {
       @due_at(index, :forward, now) == wake or @due_at(index, :backward, now) == wake
     }
   }
@@ -199,6 +215,8 @@ pub fn Run.wake_at(self, now: Moment) -> Moment? {
   claim every index in 0..@steps.size {
     every direction: Direction { is_no_later(result, @due_at(index, direction, now)) }
   }
+
+  claim if has_drop_due(@steps, @alternatives) { result == now }
 
   if @has_drops_due() { return now }
 

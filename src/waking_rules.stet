@@ -27,13 +27,13 @@ spec fn Run.is_under_way(self, index: Int, direction: Direction) -> Bool {
   subject = @steps.get(index) else return false
   match attempts_of(subject, direction).phase {
     :awaiting(_) | :ended(_) => true
-    :ready | :resting(_) => is_wanted(@steps, @cause, index, direction)
+    :ready | :resting(_) => @is_wanted(index, direction)
     :given_up(_) | :succeeded(_) => false
   }
 }
 
 pub spec fn Run.can_go_on(self) -> Bool {
-  any index in 0..@steps.size {
+  has_drop_due(@steps, @alternatives) or any index in 0..@steps.size {
     @is_under_way(index, :forward) or @is_under_way(index, :backward)
   }
 }
@@ -48,7 +48,7 @@ spec fn Run.due_at(self, index: Int, direction: Direction, now: Moment) -> Momen
 }
 
 pub spec fn Run.is_due(self, now: Moment) -> Bool {
-  any index in 0..@steps.size {
+  has_drop_due(@steps, @alternatives) or any index in 0..@steps.size {
     @due_at(index, :forward, now) == now or @due_at(index, :backward, now) == now
   }
 }
@@ -61,8 +61,7 @@ spec fn is_no_later(time: Moment?, limit: Moment?) -> Bool {
 
 // The action is wanted, and has no pause to wait out.
 pub spec fn Run.is_ready(self, index: Int, direction: Direction) -> Bool {
-  is_wanted(@steps, @cause, index, direction)
-    and attempts_of(@steps[index], direction).phase is :ready
+  @is_wanted(index, direction) and attempts_of(@steps[index], direction).phase is :ready
 }
 
 pub spec fn Run.has_new_setback(self, now: Moment) -> Bool {
@@ -73,15 +72,18 @@ pub spec fn Run.has_new_setback(self, now: Moment) -> Bool {
   }
 }
 
+// There's a setback to act on, or an alternative to drop.
+pub spec fn Run.has_news(self, now: Moment) -> Bool {
+  @has_new_setback(now) or has_drop_due(@steps, @alternatives)
+}
+
 // No action whose turn it is could be sent at this time.
 spec fn Run.has_sent_all_due(self, now: Moment) -> Bool {
   opaque
 
   every index in 0..@steps.size {
     every direction: Direction {
-      if is_wanted(@steps, @cause, index, direction) {
-        not has_rested(attempts_of(@steps[index], direction), now)
-      }
+      if @is_wanted(index, direction) { not has_rested(attempts_of(@steps[index], direction), now) }
     }
   }
 }
@@ -97,5 +99,9 @@ pub spec fn Run.wakes_left(self) -> Int {
 
   claim result >= 0
 
-  @steps.sum(subject => wakes_left_for(subject))
+  @steps.sum(subject => wakes_left_for(subject)) + drops_left(@alternatives)
+}
+
+spec fn drops_left(alternatives: [Alternative]) -> Int {
+  alternatives.count(other => other.fate is not :dropped(_, _))
 }
