@@ -139,6 +139,30 @@ pub fn never_forgets_an_abort(
   )
 }
 
+// Once a step is in a dropped alternative, its action is never sent again, whatever happens.
+pub fn never_takes_up_a_drop(
+  edit run: Run<Int, Int>,
+  step: Size,
+  events: [Event],
+  later: Moment,
+) -> ProofOnly<Bool> {
+  claim result
+
+  spec was_dropped = run.is_dropped(step)
+  for event in events {
+    invariant not was_dropped or run.is_dropped(step)
+
+    apply(edit run, event)
+  }
+
+  commands = run.advance(later)
+  proof_only(
+    not was_dropped or every command in commands {
+      command.ticket.step != step or command.ticket.direction is :backward
+    }
+  )
+}
+
 // A run that's woken whenever it asks stops asking in the end, even if no command is ever answered.
 // It has then finished, or says that it's stuck.
 pub fn never_hangs(edit run: Run<Int, Int>, start: Moment) -> Bool {

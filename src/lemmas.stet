@@ -17,6 +17,23 @@ proof fn group_grows<Action: Owned>(
   claim is_group(after, parts, in_turn)
 }
 
+// It keeps that part's choices too.
+proof fn choices_grow<Action: Owned>(before: [Span], after: [Span], parts: [Plan<Action>]) {
+  require parts.size > 0 and keeps_choices(before, parts[..parts.size - 1])
+  require joins_spans(
+    before,
+    parts[parts.size - 1].alternatives,
+    after,
+    start_of(parts[..parts.size - 1], parts.size - 1),
+  )
+
+  claim keeps_choices(after, parts)
+
+  spec fewer = parts[..parts.size - 1]
+  prove every k in 0..parts.size { start_of(fewer, k) == start_of(parts, k) }
+  prove every k in 0..parts.size { spans_before(fewer, k) == spans_before(parts, k) }
+}
+
 // If no step has more wakes left, nor has the run, and if one has fewer then so has the run.
 proof fn fewer_wakes<Action: Owned, Result: Owned>(
   before: [Step<Action, Result>],

@@ -73,17 +73,21 @@ pub fn point_of_no_return<Action: Owned>(
 // Each of these starts once all those before it have succeeded.
 pub fn sequence<Action: Owned>(take plans: List<Plan<Action>>) -> Plan<Action> {
   claim is_group(result.steps, old plans, in_turn: true)
+  claim keeps_choices(result.alternatives, old plans)
   claim every k in 0..=old plans.size { is_split_at(result.steps, start_of(old plans, k)) }
 
   var whole = Plan<Action> {}
   for at, plan in take plans {
     // So far, it's the sequence of the plans before this one.
     invariant is_group(whole.steps, (old plans)[..at], in_turn: true)
+    invariant keeps_choices(whole.alternatives, (old plans)[..at])
     invariant whole.steps.size == start_of(old plans, at)
     invariant every k in 0..=at { is_split_at(whole.steps, start_of(old plans, k)) }
 
     spec before = whole.steps
+    spec spans = whole.alternatives
     whole.add_after(plan)
+    proof choices_grow(spans, whole.alternatives, (old plans)[..at + 1])
     proof group_grows(before, whole.steps, (old plans)[..at + 1], in_turn: true)
   }
 
@@ -93,14 +97,18 @@ pub fn sequence<Action: Owned>(take plans: List<Plan<Action>>) -> Plan<Action> {
 // These start together, and none of them waits for another.
 pub fn parallel<Action: Owned>(take branches: List<Plan<Action>>) -> Plan<Action> {
   claim is_group(result.steps, old branches, in_turn: false)
+  claim keeps_choices(result.alternatives, old branches)
 
   var whole = Plan<Action> {}
   for at, branch in take branches {
     // So far, it's the group of the branches before this one.
     invariant is_group(whole.steps, (old branches)[..at], in_turn: false)
+    invariant keeps_choices(whole.alternatives, (old branches)[..at])
 
     spec before = whole.steps
+    spec spans = whole.alternatives
     whole.add_beside(branch)
+    proof choices_grow(spans, whole.alternatives, (old branches)[..at + 1])
     proof group_grows(before, whole.steps, (old branches)[..at + 1], in_turn: false)
   }
 
@@ -110,13 +118,25 @@ pub fn parallel<Action: Owned>(take branches: List<Plan<Action>>) -> Plan<Action
 // These are tried one at a time, until one has wholly succeeded. Giving up on a step of any but the
 // last drops that alternative, and the next starts once it has been unwound.
 pub fn choice<Action: Owned>(take alternatives: List<Plan<Action>>) -> Plan<Action> {
+  spec inner = spans_before(old alternatives, old alternatives.size)
+
   claim is_group(result.steps, old alternatives, in_turn: true)
+  claim result.alternatives.size == inner + max(old alternatives.size - 1, 0)
+    and keeps_choices(result.alternatives[..inner], old alternatives)
+    and every k in 0..old alternatives.size - 1 {
+      is_span_of(result.alternatives[inner + k], old alternatives, k)
+    }
 
   sizes = alternatives.map(alternative => alternative.steps.size)
   var whole = sequence(alternatives), start = 0
   spec ranked = whole.steps
+  spec nested = whole.alternatives
   for at in 1..sizes.size {
     invariant identical(whole.steps, ranked) and start == start_of(old alternatives, at - 1)
+    invariant whole.alternatives.size == inner + at - 1 and whole.alternatives[..inner] == nested
+    invariant every k in 0..at - 1 {
+      is_span_of(whole.alternatives[inner + k], old alternatives, k)
+    }
 
     end = start + sizes[at - 1]
     whole.alternatives.push(Span { start, end, choice_end: whole.steps.size })
@@ -128,6 +148,12 @@ pub fn choice<Action: Owned>(take alternatives: List<Plan<Action>>) -> Plan<Acti
 
 // A plan that the run can do without. If that's dropped, the run unwinds it and carries on.
 pub fn optional<Action: Owned>(take plan: Plan<Action>) -> Plan<Action> {
+  claim result.steps.size == old plan.steps.size
+    and holds_part(result.steps, 0, old plan.steps, in_turn: true)
+  claim result.alternatives
+    == old plan.alternatives
+      + [Span { start: 0, end: result.steps.size, choice_end: result.steps.size }]
+
   choice([plan, Plan<Action> {}])
 }
 
@@ -146,6 +172,8 @@ fn Plan.add_after(edit self, take other: Plan<Action>) {
     every j in old @steps.size..@steps.size { @steps[i].rank < @steps[j].rank }
   }
 
+  claim joins_spans(old @alternatives, old other.alternatives, @alternatives, old @steps.size)
+
   @alternatives.append(moved_by(other.alternatives, @steps.size))
   @steps.append(other.ranked_from(@lowest_rank + @steps.size))
 }
@@ -155,6 +183,8 @@ fn Plan.add_beside(edit self, take other: Plan<Action>) {
   claim every i in 0..old @steps.size {
     every j in old @steps.size..@steps.size { @steps[i].rank > @steps[j].rank }
   }
+
+  claim joins_spans(old @alternatives, old other.alternatives, @alternatives, old @steps.size)
 
   @alternatives.append(moved_by(other.alternatives, @steps.size))
   @lowest_rank -= other.steps.size
@@ -202,6 +232,7 @@ spec fn is_only_step<Action: Owned>(
     and plan.steps[0].name == name
     and identical(plan.steps[0].action, action)
     and plan.steps[0].policy == policy
+    and plan.alternatives.size == 0
 }
 
 // Whether the step at `later` has to wait for the one at `earlier`.
@@ -262,4 +293,45 @@ spec fn holds_part<Action: Owned>(
       })
       and (every j in 0..start { waits_for(whole, start + i, j) == in_turn })
   }
+}
+
+// Returns how many spans the parts before `parts[k]` have.
+spec fn spans_before<Action: Owned>(parts: [Plan<Action>], k: Int) -> Int {
+  claim result >= 0
+
+  if k <= 0 or k > parts.size {
+    0
+  } else {
+    spans_before(parts, k - 1) + parts[k - 1].alternatives.size
+  }
+}
+
+// Whether `whole` has just the spans of `parts`, in order, and each around the steps that it was.
+spec fn keeps_choices<Action: Owned>(whole: [Span], parts: [Plan<Action>]) -> Bool {
+  whole.size == spans_before(parts, parts.size) and every k, member in parts {
+    holds_spans(whole, spans_before(parts, k), member.alternatives, start_of(parts, k))
+  }
+}
+
+spec fn joins_spans(first: [Span], second: [Span], whole: [Span], places: Int) -> Bool {
+  whole.size == first.size + second.size
+    and whole[..first.size] == first
+    and holds_spans(whole, first.size, second, places)
+}
+
+// Whether `whole` has these spans from `at` on, moved along by so many places.
+spec fn holds_spans(whole: [Span], at: Int, spans: [Span], places: Int) -> Bool {
+  0 <= at <= whole.size - spans.size and every i, span in spans {
+    moved = whole[at + i]
+    moved.start == span.start + places
+      and moved.end == span.end + places
+      and moved.choice_end == span.choice_end + places
+  }
+}
+
+// Whether this is where `parts[k]` is, in a choice among `parts`.
+spec fn is_span_of<Action: Owned>(span: Span, parts: [Plan<Action>], k: Int) -> Bool {
+  span.start == start_of(parts, k)
+    and span.end == start_of(parts, k + 1)
+    and span.choice_end == start_of(parts, parts.size)
 }
