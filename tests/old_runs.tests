@@ -1,12 +1,15 @@
 // Users keep runs and tickets in their databases, so later versions have to go on reading them.
 //
-// The files in saved_runs/ were written by the first version, from the runs below. Between them
-// they have every phase, setback, cause and kind of step that can be saved. Never rewrite one: if
-// there's something new to save, add another.
+// The files in saved_runs/ were written from the runs below: those with choices by the version
+// that added them, and the rest by the first. Between them they have every phase, setback, cause,
+// kind of step and fate of an alternative that can be saved. Never rewrite one: if there's
+// something new to save, add another.
 import bytes
 import codec
 import json
-import saga { Direction, Outcome, Policy, Run, Setback, Ticket, parallel, sequence }
+import saga {
+  Direction, Outcome, Policy, Run, Setback, Ticket, choice, optional, parallel, sequence,
+}
 import ./driver { Driver, no_return, step, twice }
 
 const saved_runs = embed "saved_runs/"
@@ -69,6 +72,25 @@ fn going_backward() -> Run<Text, Int> {
   driver.run
 }
 
+// One alternative is dropped, one is waiting to be, and one is kept.
+fn choosing() -> Run<Text, Int> {
+  cards = choice([no_return("visa"), step("cash"), step("loan")])
+  var driver = Driver(parallel([optional(step("a")), cards]))
+  _ = driver.advance(0)
+  driver.answer("do visa", :unknown)
+  _ = driver.after("do a", :unknown)
+  driver.run
+}
+
+fn dropping_late() -> Run<Text, Int> {
+  var driver = Driver(optional(parallel([step("a"), step("b")])))
+  driver.complete(["a"])
+  _ = driver.run.abort()
+  _ = driver.advance(0)
+  _ = driver.after("do b", :refused)
+  driver.run
+}
+
 fn saved(file: Str) -> List<u8> {
   (_, contents) = saved_runs.first_where(((name, _)) => name == file) else panic("no such sample")
   copy contents
@@ -80,6 +102,16 @@ test "a run that the first version saved reads as the same run" {
 
   expect json.decode<Run<Text, Int>>(saved("{name}.json")) == run
   expect bytes.try_decode<Run<Text, Int>>(saved("{name}.bin")) == run
+}
+
+test "so does one that was saved with choices" {
+  (name, run) = each(("choosing", choosing()), ("dropping_late", dropping_late()))
+  expect json.decode<Run<Text, Int>>(saved("{name}.json")) == run
+  expect bytes.try_decode<Run<Text, Int>>(saved("{name}.bin")) == run
+}
+
+test "a run without choices is still written as the first version wrote it" {
+  expect json.encode(going_backward()).bytes == saved("backward.json").replace("\n", "")
 }
 
 test "a ticket that the first version saved reads as the same ticket" {

@@ -1,6 +1,6 @@
 import bytes { Bytes }
 import json { Json }
-import saga { Policy, Run, Ticket, parallel }
+import saga { Policy, Run, Ticket, optional, parallel }
 import ./driver { Driver, at, step }
 
 // A user's own types need no lines of their own.
@@ -61,5 +61,21 @@ test "a saved run that has given up on a step, but lost its cause, is rejected" 
 test "a saved run that has lost track of an attempt is rejected" {
   damage = each("", `"in_doubt": [], `, `"in_doubt": [1, 2], `)
   damaged = saved_run.replace(`"in_doubt": [1], `, damage)
+  expect json.decode<Run<Text, Int>>(damaged) fails json.Error { .. }
+}
+
+test "a saved run whose drop is damaged is rejected" {
+  var driver = Driver(optional(step("a")))
+  expect driver.advance(0) == "do a" and driver.after("do a", :unknown) == "undo a"
+
+  (whole, damage) = each(
+    (`"choice_end":1`, `"choice_end":2`),
+    (`"step":0`, `"step":1`),
+    (`false]`, `true]`),
+    (`{"dropped":[{"step":0,"setback":"unknown"},false]}`, `"kept"`),
+    (`"alternatives"`, `"lost"`),
+  )
+
+  damaged = json.encode(driver.run).replace(whole, damage)
   expect json.decode<Run<Text, Int>>(damaged) fails json.Error { .. }
 }
