@@ -38,4 +38,4 @@
 - A completed run can't be aborted, and an empty plan is completed from the start.
 - An attempt times out at its deadline exactly, and the pause before a retry counts from the `advance` that notices. A clock that goes back only delays them.
 - Sending each outcome to the right run, and keeping a saved run whole, are up to the caller. A run takes another run's outcome as its own if the ticket's numbers match, and one that has lost its `cause` field before any compensation forgets a requested abort.
-- Saved runs and tickets have to stay readable, as JSON and as bytes. tests/saved_run.json and tests/saved_runs/ are from the first version, and are never rewritten.
+- Saved runs and tickets have to stay readable, as JSON and as bytes. tests/saved_run.json and tests/saved_runs/ are from the versions that first wrote them, and are never rewritten.
