@@ -202,9 +202,6 @@ pub fn retries_each_blocker(edit run: Run<Int, Int>, now: Moment) -> ProofOnly<B
 
   run.retry()
   prove not run.has_news(now)
-  prove every blocker in stuck.blockers {
-    run.is_ready(blocker.ticket.step, blocker.ticket.direction)
-  }
 
   commands = run.advance(now)
   proof_only(

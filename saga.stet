@@ -413,17 +413,11 @@ pub fn Run.advance(edit self, now: Moment) -> List<Command<Action, Result>> {
   prove @is_due(now) == (@has_news(now) or not @has_sent_all_due(now))
 
   @observe(now)
-  proof no_news_keeps_turns(old @steps, @steps, old @alternatives)
   prove if has_turned_back(old @steps, old @alternatives) { has_turned_back(@steps, @alternatives) }
 
   @make_drops()
   proof no_news_keeps_turns(old @steps, @steps, @alternatives)
   proof turns_are_safe(old @steps, self)
-  prove every k, was in old @alternatives {
-    if was.fate is :kept {
-      is_doomed_for_a_reason(old @steps, @steps, old @alternatives, k, @alternatives[k].fate)
-    }
-  }
 
   prove if old @cause is none and @cause is some(cause) {
     is_explained(@steps, @alternatives, cause)

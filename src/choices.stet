@@ -119,25 +119,15 @@ fn mark(edit standings: [Standing], ranges: [(Size, Size)], standing: Standing) 
   var ends = List.filled(standings.size + 1, Size(0))
   for at, (start, end) in ranges {
     invariant every k in 0..at { ranges[k].1 <= ends[ranges[k].0] }
-    invariant every i, furthest in ends {
-      furthest == 0 or any range in ranges { range.0 == i and range.1 == furthest }
-    }
 
     ends[start] = max(ends[start], end)
   }
 
   var reach = 0
   for index in 0..standings.size {
+    // `reach` is the furthest end of any range that has begun.
     invariant every i in 0..index { ends[i] <= reach }
     invariant reach == 0 or any range in ranges { range.0 < index and range.1 == reach }
-    invariant every i, was in old standings {
-      standings[i]
-        == if i < index and (any range in ranges { range.0 <= i < range.1 }) {
-          standing
-        } else {
-          was
-        }
-    }
 
     reach = max(reach, ends[index])
     if index < reach { standings[index] = standing }

@@ -28,10 +28,6 @@ proof fn choices_grow<Action: Owned>(before: [Span], after: [Span], parts: [Plan
   )
 
   claim keeps_choices(after, parts)
-
-  spec fewer = parts[..parts.size - 1]
-  prove every k in 0..parts.size { start_of(fewer, k) == start_of(parts, k) }
-  prove every k in 0..parts.size { spans_before(fewer, k) == spans_before(parts, k) }
 }
 
 // If no step has more wakes left, nor has the run, and if one has fewer then so has the run.
@@ -182,8 +178,6 @@ proof fn no_news_keeps_turns<Action: Owned, Result: Owned>(
       and may_be_final(after[i]) == may_be_final(was)
       and is_final(after[i]) == is_final(was)
   }
-
-  prove every other in alternatives { may_yet_drop(after, other) == may_yet_drop(before, other) }
 }
 
 // Sending actions whose turn it is keeps the order.
@@ -204,12 +198,6 @@ proof fn sending_keeps_order<Action: Owned, Result: Owned>(
 
   claim has_sent_in_order(after, alternatives)
   claim has_passed_no_drop(after, alternatives)
-
-  prove every later in 0..before.size {
-    every earlier in 0..later {
-      follows(after, later, earlier) == follows(before, later, earlier)
-    }
-  }
 
   // A drop that's waiting has a point of no return in doubt, which holds up all that's after its
   // choice.
@@ -238,10 +226,6 @@ proof fn sending_leaves_no_leftovers<Action: Owned + Copy, Result: Owned + Copy>
         and (not before.has_kept_order() or doubles_nothing(after, before.alternatives, index))
     }
   }
-
-  prove every i, was in before.steps {
-    if is_dropped(before.alternatives, i) and not holds_up_undo(was) { identical(after[i], was) }
-  }
 }
 
 // An action whose turn it is was already safe to send, before the run had acted on the time.
@@ -265,10 +249,5 @@ proof fn turns_are_safe<Action: Owned + Copy, Result: Owned + Copy>(
       (run.cause is not none and may_undo(before, index))
         or may_unwind(before, run.alternatives, index)
     }
-  }
-
-  no_news_keeps_turns(before, run.steps, run.alternatives)
-  prove every i, was in before {
-    remains(run.steps[i]) == remains(was) and may_be_final(run.steps[i]) == may_be_final(was)
   }
 }

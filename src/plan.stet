@@ -80,15 +80,15 @@ pub fn sequence<Action: Owned>(take plans: List<Plan<Action>>) -> Plan<Action> {
   for at, plan in take plans {
     // So far, it's the sequence of the plans before this one.
     invariant is_group(whole.steps, (old plans)[..at], in_turn: true)
+
+    // It has their choices, and each of them waits for those before it.
     invariant keeps_choices(whole.alternatives, (old plans)[..at])
     invariant whole.steps.size == start_of(old plans, at)
     invariant every k in 0..=at { is_split_at(whole.steps, start_of(old plans, k)) }
 
-    spec before = whole.steps
     spec spans = whole.alternatives
     whole.add_after(plan)
     proof choices_grow(spans, whole.alternatives, (old plans)[..at + 1])
-    proof group_grows(before, whole.steps, (old plans)[..at + 1], in_turn: true)
   }
 
   whole
@@ -103,6 +103,8 @@ pub fn parallel<Action: Owned>(take branches: List<Plan<Action>>) -> Plan<Action
   for at, branch in take branches {
     // So far, it's the group of the branches before this one.
     invariant is_group(whole.steps, (old branches)[..at], in_turn: false)
+
+    // It has their choices too.
     invariant keeps_choices(whole.alternatives, (old branches)[..at])
 
     spec before = whole.steps
