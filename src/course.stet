@@ -1,7 +1,8 @@
 // Decides which way a run is heading, and which steps it may work on.
 part of saga
 
-// Which way a run is heading.
+// Which way a run is heading. Unless it has halted, its dropped alternatives are unwound whichever
+// way that is, so a blocker's direction may not be its course's.
 pub table Course | direction: Direction {
   // Nothing has made it want to turn back, or it has passed a point of no return.
   forward        | :forward
