@@ -233,6 +233,16 @@ pub fn Run.abort(edit self) -> AbortAnswer {
   if @may_be_past_return() { :undecided } else { :accepted }
 }
 
+// Stops waiting for the step with this name, so that the next `advance` gives up on it, whatever
+// attempts it has left. Returns false, and changes nothing, unless the step's action has gone out
+// and has neither succeeded nor been given up on.
+//
+// Its attempts stay in doubt, since a service that seems to be down may still act on one.
+pub fn Run.skip(edit self, name: Str) -> Bool {
+  edit named = @steps.first_where(other => other.planned.name == name) else return false
+  named.forward.skip()
+}
+
 // Gives each of a stuck run's blockers a new set of attempts, starting at the next `advance`. It
 // also works on a branch that has given up while others are still going.
 pub fn Run.retry(edit self) {

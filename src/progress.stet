@@ -28,13 +28,13 @@ pub Outcome<Result: Owned + Shown> is Shown {
   }
 }
 
-// Why an attempt ended without success.
-pub type Setback = failed | refused | unknown | timed_out
+// Why an attempt ended without success, or that the caller gave up waiting for one.
+pub type Setback = failed | refused | unknown | timed_out | skipped
 
 pub type Phase<Result: Owned> =
   | ready
   | awaiting(deadline: Moment)
-  // The latest attempt has ended, and `observe` has yet to decide whether to try again.
+  // The latest attempt has ended or the action was skipped, and `observe` has yet to act on that.
   | ended(Setback)
   | resting(until: Moment)
   | given_up(Setback)
@@ -132,7 +132,8 @@ pub fn Progress.observe(edit self, policy: Policy, now: Moment) {
   :ended(setback) = @phase else return
 
   @setbacks += 1
-  @phase = if setback is not :refused and policy.delay_after(@setbacks) is some(delay) {
+  is_worth_retrying = setback is not :refused | :skipped
+  @phase = if is_worth_retrying and policy.delay_after(@setbacks) is some(delay) {
     :resting(now + delay)
   } else {
     :given_up(setback)
@@ -142,6 +143,14 @@ pub fn Progress.observe(edit self, policy: Policy, now: Moment) {
 // Stops waiting for the attempt in flight, which stays in doubt but isn't held against the policy.
 pub fn Progress.abandon(edit self) {
   if @is_in_flight() { @phase = :ready }
+}
+
+// Has the next `observe` give up, and leaves every attempt in as much doubt as it was. Returns
+// false if nothing has been sent, or the action has succeeded or been given up on.
+pub fn Progress.skip(edit self) -> Bool {
+  if @sent == 0 or @phase is :succeeded(_) | :given_up(_) { return false }
+  @phase = :ended(:skipped)
+  true
 }
 
 // Starts the policy over, if it has given up.
@@ -178,7 +187,7 @@ pub spec fn Progress.new_setback(self, now: Moment) -> Setback? {
 }
 
 spec fn Progress.should_give_up(self, setback: Setback, policy: Policy) -> Bool {
-  setback is :refused or @setbacks + 1 >= policy.attempts
+  setback is :refused | :skipped or @setbacks + 1 >= policy.attempts
 }
 
 // Returns when the policy's pause ends, if the next setback is noticed now.

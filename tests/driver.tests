@@ -44,6 +44,12 @@ pub fn Driver.after(edit self, action: Str, outcome: Outcome<Int>) -> Text {
   @advance(@seconds)
 }
 
+// Skips a step that can be skipped, and advances with no time passing.
+pub fn Driver.after_skipping(edit self, name: Str) -> Text {
+  expect @run.skip(name)
+  @advance(@seconds)
+}
+
 pub fn Driver.succeed(edit self, action: Str) { @answer(action, :succeeded(0)) }
 
 // Lets the first steps succeed, one after another, and sends whatever follows them.

@@ -128,5 +128,5 @@ test "a ticket that the first version saved reads as the same ticket" {
 // JSON and bytes both go by name, but a user's own column or idempotency key may hold either.
 test "directions and setbacks keep their names and positions" {
   expect Direction.all.map(case => case.name).join(" ") == "forward backward"
-  expect Setback.all.map(case => case.name).join(" ") == "failed refused unknown timed_out"
+  expect Setback.all.map(case => case.name).join(" ") == "failed refused unknown timed_out skipped"
 }

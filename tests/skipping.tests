@@ -1,0 +1,92 @@
+import json
+import saga { Blocker, Policy, Run, Stuck, choice, optional, sequence }
+import ./driver { Driver, at, no_return, step }
+
+const usual = Policy {}
+
+// The flight has succeeded, and the Ritz has gone out.
+fn trip() -> Driver {
+  var driver = Driver(sequence([
+    step("flight", usual),
+    choice([step("ritz", usual), step("inn", usual)]),
+    no_return("payment", usual),
+    optional(saga.step_without_undo("email", Text("do email"))),
+  ]))
+
+  expect driver.advance(0) == "do flight" and driver.after("do flight", :succeeded(0)) == "do ritz"
+  driver
+}
+
+test "skipping a step that's between attempts starts the next alternative at once" {
+  var driver = trip()
+  expect driver.after("do ritz", :failed) == "" and driver.run.wake_at(at(0)) == at(1)
+  expect driver.after_skipping("ritz") == "do inn"
+  expect driver.after("do inn", :succeeded(0)) == "do payment"
+  expect driver.after("do payment", :succeeded(0)) == "do email"
+  expect driver.after("do email", :succeeded(0)) == ""
+  expect driver.run.status() == :completed and driver.run.cause is none
+  expect driver.drops() == "ritz (skipped)"
+}
+
+test "skipping the last alternative aborts the run" {
+  var driver = trip()
+  expect driver.after("do ritz", :refused) == "do inn" and driver.after("do inn", :failed) == ""
+  expect driver.after_skipping("inn") == "undo flight"
+  expect driver.after("undo flight", :succeeded(0)) == "" and driver.run.status() == :aborted
+  expect driver.run.cause is some(cause) and "{cause}" == "gave up on inn (skipped)"
+  expect driver.drops() == "ritz (refused)"
+}
+
+test "a run doesn't wait for an optional step that's skipped in flight" {
+  var driver = trip()
+  expect driver.after("do ritz", :succeeded(0)) == "do payment"
+  expect driver.after("do payment", :succeeded(0)) == "do email"
+  expect driver.after_skipping("email") == ""
+  expect driver.run.status() == :completed and driver.run.wake_at(at(0)) is none
+  expect driver.drops() == "email (skipped)"
+}
+
+test "a step that has succeeded, hasn't gone out or isn't in the plan can't be skipped" {
+  var driver = trip()
+  before = copy driver.run
+  for name in ["flight", "inn", "taxi"] {
+    expect not driver.run.skip(name) and driver.run == before
+    expect driver.advance(0) == "" and driver.run == before
+  }
+
+  expect driver.run.wake_at(at(0)) == at(30)
+}
+
+test "a skip outlasts a restart, and a step that's given up on can't be skipped" {
+  var driver = trip()
+  expect driver.after("do ritz", :failed) == "" and driver.run.skip("ritz")
+  driver.run = json.decode<Run<Text, Int>>(json.encode(driver.run))
+  driver.run.reissue()
+  expect driver.advance(0) == "do inn" and not driver.run.skip("ritz")
+}
+
+test "a compensation can't be skipped" {
+  var driver = trip()
+  expect driver.after("do ritz", :refused) == "do inn"
+  expect driver.after("do inn", :refused) == "undo flight"
+  expect driver.after("undo flight", :failed) == ""
+  expect not driver.run.skip("flight") and driver.advance(0) == ""
+  expect driver.run.wake_at(at(0)) == at(1) and driver.advance(1) == "undo flight"
+  expect driver.sent.last()?.ticket.attempt == 2
+}
+
+test "past a point of no return, a skipped step is a blocker that can be retried" {
+  var driver = Driver(sequence([no_return("dns", usual), step("cache", usual)]))
+  driver.complete(["dns"])
+  expect driver.after("do cache", :failed) == "" and driver.after_skipping("cache") == ""
+
+  ticket = driver.tickets("do cache")[0]
+  blocker = Blocker { name: "cache", ticket, setback: :skipped, in_doubt: [] }
+  expect driver.stuck()
+    == Stuck { course: :forward, blockers: [blocker], to_do: ["cache"], to_undo: [] }
+  expect "{driver.run.status()}" == "stuck on cache (skipped); to do: cache"
+
+  driver.run.retry()
+  expect driver.advance(0) == "do cache" and driver.sent.last()?.ticket.attempt == 2
+  expect driver.after("do cache", :succeeded(0)) == "" and driver.run.status() == :completed
+}
