@@ -1,5 +1,7 @@
 import json
-import saga { Blocker, Policy, Run, Stuck, choice, optional, parallel, sequence }
+import saga {
+  AbortAnswer, Blocker, Policy, Run, Status, Stuck, choice, optional, parallel, sequence,
+}
 import ./driver { Driver, at, no_return, step, twice }
 
 const usual = Policy {}
@@ -79,6 +81,19 @@ test "a late success in a dropped alternative reopens a completed run" {
 
   expect driver.after("do ritz", :succeeded(2)) == "undo ritz" and driver.run.status() == :running
   expect driver.after("undo ritz", :succeeded(0)) == "" and driver.run.status() == :completed
+}
+
+test "a completed run that has been reopened can be aborted like any other that's running" {
+  (last, answer, sent, status) = each(
+    (step("c"), AbortAnswer.accepted, "undo c", Status.compensating),
+    (no_return("c"), AbortAnswer.too_late, "", Status.running),
+  )
+
+  var driver = Driver(sequence([optional(step("a")), last]))
+  expect driver.advance(0) == "do a" and driver.after("do a", :refused) == "do c"
+  expect driver.after("do c", :succeeded(0)) == "" and driver.run.status() == :completed
+  expect driver.after("do a", :succeeded(0)) == "undo a" and driver.run.abort() == answer
+  expect driver.advance(0) == sent and driver.run.status() == status
 }
 
 test "a run that turns back starts no other alternative" {
