@@ -1,5 +1,5 @@
 import json
-import saga { Blocker, Policy, Run, Stuck, choice, optional, sequence }
+import saga { Blocker, Outcome, Policy, Run, Stuck, choice, optional, parallel, sequence }
 import ./driver { Driver, at, no_return, step }
 
 const usual = Policy {}
@@ -89,4 +89,88 @@ test "past a point of no return, a skipped step is a blocker that can be retried
   driver.run.retry()
   expect driver.advance(0) == "do cache" and driver.sent.last()?.ticket.attempt == 2
   expect driver.after("do cache", :succeeded(0)) == "" and driver.run.status() == :completed
+}
+
+test "a step that's skipped in flight is compensated before the next alternative starts" {
+  var driver = trip()
+  expect driver.after_skipping("ritz") == "undo ritz"
+  expect driver.after("do ritz", :succeeded(0)) == ""
+  expect driver.after("undo ritz", :succeeded(0)) == "do inn"
+}
+
+test "a step can be skipped while it's waiting to be reissued or retried" {
+  var driver = Driver(sequence([no_return("dns"), step("cache", usual)]))
+  driver.complete(["dns"])
+  driver.run.reissue()
+  expect driver.after_skipping("cache") == ""
+
+  driver.run.retry()
+  expect driver.after_skipping("cache") == ""
+  expect "{driver.run.status()}" == "stuck on cache (skipped); to do: cache"
+}
+
+test "nothing but a success calls off a skip before the next advance" {
+  var driver = trip()
+  outcome = each(Outcome<Int>.failed, :refused, :none_worked)
+  if each(false, true) { driver.answer("do ritz", outcome) }
+  expect driver.run.skip("ritz")
+  driver.answer("do ritz", outcome)
+
+  skipped = copy driver.run
+  driver.run.retry()
+  driver.run.reissue()
+  expect driver.run.skip("ritz") and driver.run == skipped
+  expect driver.advance(30) == "do inn" and driver.drops() == "ritz (skipped)"
+}
+
+test "a success that's heard before the next advance keeps the skipped step" {
+  var driver = trip()
+  expect driver.run.skip("ritz") and driver.after("do ritz", :succeeded(2)) == "do payment"
+  expect driver.drops() == "" and driver.run.result_of("ritz") == 2
+}
+
+test "a skipped point of no return holds up its fallback while it's in doubt" {
+  var driver = Driver(choice([no_return("visa", usual), no_return("amex", usual)]))
+  expect driver.advance(0) == "do visa" and driver.after_skipping("visa") == ""
+
+  ticket = driver.tickets("do visa")[0]
+  blocker = Blocker { name: "visa", ticket, setback: :skipped, in_doubt: [ticket] }
+  expect driver.stuck()?.blockers == [blocker] and driver.advance(999) == ""
+
+  (outcome, sent, drops) =
+    each((Outcome<Int>.succeeded(0), "", ""), (:failed, "do amex", "visa (skipped)"))
+  expect driver.after("do visa", outcome) == sent and driver.drops() == drops
+}
+
+test "nothing is undone while a skipped point of no return is in doubt" {
+  var driver = trip()
+  expect driver.after("do ritz", :succeeded(0)) == "do payment"
+  expect driver.after_skipping("payment") == "" and driver.stuck()?.course == :undecided
+  expect driver.after("do payment", :none_worked) == "undo ritz"
+}
+
+test "a skip ends an aborted run's wait for a step in flight" {
+  var driver = trip()
+  expect driver.run.abort() == :accepted and driver.advance(0) == ""
+  expect driver.after_skipping("ritz") == "undo ritz" and driver.run.cause == :requested
+}
+
+test "skipping a step that's being compensated leaves its compensation alone" {
+  var driver = Driver(step("a", usual))
+  expect driver.advance(0) == "do a" and driver.run.abort() == :accepted
+  expect driver.after("do a", :unknown) == "undo a"
+  expect driver.after_skipping("a") == "" and driver.run.wake_at(at(0)) == at(30)
+  expect driver.after("undo a", :failed) == "" and driver.advance(1) == "undo a"
+}
+
+test "skipping a step that a drop left between attempts disturbs nothing after it" {
+  inner = choice([step("b", usual), step("c")])
+  var driver = Driver(sequence([optional(parallel([step("a"), inner])), step("d")]))
+  expect driver.advance(0) == "do a, do b" and driver.after("do b", :failed) == ""
+  expect driver.after("do a", :refused) == "do d" and driver.after("do d", :succeeded(0)) == ""
+  expect driver.run.status() == :completed
+
+  expect driver.run.skip("b") and driver.run.status() == :running
+  expect driver.advance(0) == "" and driver.run.status() == :completed
+  expect driver.run.cause is none and driver.drops() == "a (refused), b (skipped)"
 }
