@@ -31,6 +31,8 @@ pub data History {
   endings: Map<Ticket, Ending> = Map(),
   // The attempts that no longer count against their policy, because of a `retry`.
   forgiven: Set<Ticket> = Set(),
+  // The steps that have been skipped since the last `retry`.
+  skipped: Set<Int> = Set(),
   cause: Cause? = none,
   // For each alternative, the first of its own steps that was given up on.
   culprits: Map<Int, (Int, Setback)> = Map(),
@@ -177,7 +179,8 @@ fn History.given_up(self, step: Int, direction: Direction) -> Setback? {
   last = try @latest(step, direction)
   :noticed(setback, _) = try @endings.get(last) else return none
   is_used_up = @setback_count(step, direction) >= @policy(step, direction).attempts
-  if not @forgiven.has(last) and (setback is :refused or is_used_up) { setback } else { none }
+  is_over = setback is :refused | :skipped or is_used_up
+  if not @forgiven.has(last) and is_over { setback } else { none }
 }
 
 // Whether the steps and choices around this step let its action go out.
@@ -271,6 +274,20 @@ pub fn History.add_abort(edit self, now: Moment, answer: AbortAnswer) {
   if @cause is none { @cause = :requested }
 }
 
+pub fn History.can_skip(self, step: Int) -> Bool {
+  @latest(step, :forward) is not none and @given_up(step, :forward) is none
+}
+
+// Checks the answer to a skip. If it was taken, it replaces whatever ended the last attempt.
+pub fn History.add_skip(edit self, step: Int, was_taken: Bool) {
+  expect was_taken == @can_skip(step)
+  if was_taken and @latest(step, :forward) is some(last) {
+    @endings[last] = :reported(:skipped)
+    @forgiven.retain(ticket => ticket != last)
+    @skipped.add(step)
+  }
+}
+
 pub fn History.add_reissue(edit self) {
   for command in @commands {
     if not @endings.has(command.ticket) { @endings[command.ticket] = :lost }
@@ -278,6 +295,7 @@ pub fn History.add_reissue(edit self) {
 }
 
 pub fn History.add_retry(edit self) {
+  @skipped = Set()
   for step in @wanted() {
     direction = @direction(step)
     if @given_up(step, direction) is not none { @forgiven.extend(@sent(step, direction)) }
@@ -337,7 +355,7 @@ fn History.add_command(edit self, command: Command<Text, Int>) {
   match ticket.direction {
     :forward => {
       expect command.action == "do {step}"
-      expect @may_start(step) and not @has_turned_back
+      expect @may_start(step) and not @has_turned_back and not @skipped.has(step)
 
       // Nobody is booked or charged twice.
       for alternative in @steps[step].place.behind {

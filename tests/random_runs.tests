@@ -106,6 +106,14 @@ fn World.report(edit self, report: Report) {
 
 fn World.abort(edit self) { @history.add_abort(@now, @run.abort()) }
 
+// Asks to skip the step of a recent command, or now and then any step.
+fn World.skip_some_step(edit self) {
+  recent = @history.commands.last_items(3).map(command => Int(command.ticket.step))
+  candidates = if @rng.below(3) == 0 { @history.where_true(_ => true) } else { recent }
+  step = @rng.choice(candidates) else return
+  @history.add_skip(step, @run.skip("{step}"))
+}
+
 fn World.reissue(edit self) {
   @run.reissue()
   @history.add_reissue()
@@ -140,8 +148,8 @@ fn World.say_none_worked(edit self) {
   @report(Report { ticket, outcome: :none_worked })
 }
 
-fn World.take_random_turn(edit self) {
-  match @rng.below(63) {
+fn World.take_random_turn(edit self, has_skips: Bool) {
+  match @rng.below(if has_skips { 70 } else { 63 }) {
     0 => @abort()
     1 => @reissue()
     2 => @retry()
@@ -149,6 +157,7 @@ fn World.take_random_turn(edit self) {
     4..=9 => @now += 1s * @rng.below(7)
     10..=29 => @advance()
     30..=32 => @say_none_worked()
+    63..=69 => @skip_some_step()
     else => @answer_some_command()
   }
 
@@ -172,6 +181,10 @@ fn World.check(self) {
     result = if @history.is_dropped(step) { none } else { @history.result(step, :forward) }
     expect @run.result_of("{step}") == result
   }
+
+  // A copy is asked to skip every step, since most are never really skipped.
+  var skipping = copy @run
+  for step in 0..@history.steps.size { expect skipping.skip("{step}") == @history.can_skip(step) }
 
   var repeated = copy @run
   for report in @history.reports {
@@ -199,9 +212,9 @@ fn World.settle(edit self, is_healthy: Bool) {
   panic("the run never settled")
 }
 
-fn try_random_turns(seed: u64, turns: u8, has_choices: Bool) {
+fn try_random_turns(seed: u64, turns: u8, has_choices: Bool, has_skips: Bool = false) {
   var world = World(seed, has_choices)
-  for _ in 0..turns { world.take_random_turn() }
+  for _ in 0..turns { world.take_random_turn(has_skips) }
   world.settle(is_healthy: false)
 
   // Once its services are back, a stuck run can be finished.
@@ -221,6 +234,10 @@ test "every command and status keeps the rules, and every run settles" (seed: u6
 
 test "the same holds with choices in the plan" (seed: u64, turns: u8) {
   try_random_turns(seed, turns, has_choices: true)
+}
+
+test "the same holds when steps are skipped" (seed: u64, turns: u8, has_choices: Bool) {
+  try_random_turns(seed, turns, has_choices, has_skips: true)
 }
 
 test "a run that nothing goes wrong with does each chosen step once" (seed: u64) {
