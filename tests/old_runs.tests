@@ -1,8 +1,8 @@
 // Users keep runs and tickets in their databases, so later versions have to go on reading them.
 //
-// The files in saved_runs/ were written from the runs below: those with choices by the version
-// that added them, and the rest by the first. Between them they have every phase, setback, cause,
-// kind of step and fate of an alternative that can be saved. Never rewrite one: if there's
+// The files in saved_runs/ were written from the runs below: those with choices or skips by the
+// version that added them, and the rest by the first. Between them they have every phase, setback,
+// cause, kind of step and fate of an alternative that can be saved. Never rewrite one: if there's
 // something new to save, add another.
 import bytes
 import codec
@@ -91,6 +91,16 @@ fn dropping_late() -> Run<Text, Int> {
   driver.run
 }
 
+// Skips have dropped an alternative and given the run its cause, and another has just been taken.
+fn skipping() -> Run<Text, Int> {
+  var driver = Driver(parallel([optional(step("a")), step("b"), step("c")]))
+  _ = driver.advance(0)
+  _ = driver.after_skipping("a")
+  _ = driver.after_skipping("b")
+  expect driver.run.skip("c")
+  driver.run
+}
+
 fn saved(file: Str) -> List<u8> {
   (_, contents) = saved_runs.first_where(((name, _)) => name == file) else panic("no such sample")
   copy contents
@@ -104,8 +114,9 @@ test "a run that the first version saved reads as the same run" {
   expect bytes.try_decode<Run<Text, Int>>(saved("{name}.bin")) == run
 }
 
-test "so does one that was saved with choices" {
-  (name, run) = each(("choosing", choosing()), ("dropping_late", dropping_late()))
+test "so does one that was saved with choices or skips" {
+  (name, run) =
+    each(("choosing", choosing()), ("dropping_late", dropping_late()), ("skipping", skipping()))
   expect json.decode<Run<Text, Int>>(saved("{name}.json")) == run
   expect bytes.try_decode<Run<Text, Int>>(saved("{name}.bin")) == run
 }
