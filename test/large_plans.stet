@@ -1,5 +1,5 @@
 // Takes large plans forward to their last step and all the way back, one outcome at a time, and
-// through thousands of drops.
+// through thousands of drops and skips.
 import json
 import saga { Command, Plan, Policy, Run }
 
@@ -74,6 +74,21 @@ fn drop_everything(shape: Str, take plan: Plan<Int>) {
   )
 }
 
+// Each alternative is skipped as soon as it has gone out, and is then compensated.
+fn skip_everything() {
+  started = Clock.monotonic()
+  var run = Run<Int, Int>.new(saga.optional(saga.choice(all_steps()))), skipped = 0
+  while run.advance(Moment.epoch()) is [command] {
+    match command.ticket.direction {
+      :forward => if run.skip(command.name) { skipped += 1 }
+      :backward => run.report(command.ticket, :succeeded(0))
+    }
+  }
+
+  if run.status() != :completed or skipped != step_count { fail WrongEnding { shape: "skipped" } }
+  Console.print("skipped: {Clock.monotonic() - started}")
+}
+
 fn main() {
   there_and_back("sequence", saga.sequence(all_steps()))
   there_and_back("parallel", saga.parallel(all_steps()))
@@ -82,4 +97,5 @@ fn main() {
   drop_everything("optional", saga.parallel(all_steps().map(plan => saga.optional(plan))))
   drop_everything("nested first", nested_choices(is_first: true))
   drop_everything("nested last", nested_choices(is_first: false))
+  skip_everything()
 }
