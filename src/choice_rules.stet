@@ -178,7 +178,26 @@ spec fn is_laid_out<Action: Owned, Result: Owned>(
   }
 }
 
-// No step after a choice has been sent while an alternative of it may yet be dropped.
+// Where alternatives share a step, the one that's listed later holds the other's whole choice.
+spec fn is_nested(alternatives: [Alternative]) -> Bool {
+  opaque
+
+  every k, other in alternatives {
+    every j in 0..k { is_apart_or_within(alternatives[j].span, other.span) }
+  }
+}
+
+// The whole of this alternative's choice is in one that has been dropped.
+spec fn is_in_a_drop(alternatives: [Alternative], span: Span) -> Bool {
+  any other in alternatives {
+    other.fate is :dropped(_, _)
+      and other.span.start <= span.start
+      and span.choice_end <= other.span.end
+  }
+}
+
+// No step after a choice has been sent while an alternative of it may yet be dropped, unless the
+// whole choice has been dropped already.
 spec fn has_passed_no_drop<Action: Owned, Result: Owned>(
   steps: [Step<Action, Result>],
   alternatives: [Alternative],
@@ -186,7 +205,7 @@ spec fn has_passed_no_drop<Action: Owned, Result: Owned>(
   opaque
 
   every other in alternatives {
-    if may_yet_drop(steps, other) {
+    if may_yet_drop(steps, other) and not is_in_a_drop(alternatives, other.span) {
       every later, subject in steps {
         if later >= other.span.choice_end and follows(steps, later, other.span.start) {
           subject.forward.sent == 0

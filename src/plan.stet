@@ -30,6 +30,9 @@ pub type Plan<Action: Owned> {
   claim every planned in @steps { @lowest_rank <= planned.rank < @lowest_rank + @steps.size }
   claim -@steps.size <= @lowest_rank <= 0
   claim every span in @alternatives { is_ranked_as_a_choice(@steps, span) }
+  claim every k, span in @alternatives {
+    every j in 0..k { is_apart_or_within(@alternatives[j], span) }
+  }
 
 // A step that the action `undo` compensates for. That has the step's own policy unless it's given
 // another.
@@ -75,6 +78,9 @@ pub fn sequence<Action: Owned>(take plans: List<Plan<Action>>) -> Plan<Action> {
   claim is_group(result.steps, old plans, in_turn: true)
   claim keeps_choices(result.alternatives, old plans)
   claim every k in 0..=old plans.size { is_split_at(result.steps, start_of(old plans, k)) }
+  claim every k in 0..=old plans.size {
+    cuts_no_choice(result.alternatives, start_of(old plans, k))
+  }
 
   var whole = Plan<Action> {}
   for at, plan in take plans {
@@ -85,6 +91,7 @@ pub fn sequence<Action: Owned>(take plans: List<Plan<Action>>) -> Plan<Action> {
     invariant keeps_choices(whole.alternatives, (old plans)[..at])
     invariant whole.steps.size == start_of(old plans, at)
     invariant every k in 0..=at { is_split_at(whole.steps, start_of(old plans, k)) }
+    invariant every k in 0..=at { cuts_no_choice(whole.alternatives, start_of(old plans, k)) }
 
     spec spans = whole.alternatives
     whole.add_after(plan)
@@ -139,6 +146,8 @@ pub fn choice<Action: Owned>(take alternatives: List<Plan<Action>>) -> Plan<Acti
     invariant every k in 0..at - 1 {
       is_span_of(whole.alternatives[inner + k], old alternatives, k)
     }
+
+    invariant every k in inner..whole.alternatives.size { whole.alternatives[k].end <= start }
 
     end = start + sizes[at - 1]
     whole.alternatives.push(Span { start, end, choice_end: whole.steps.size })
@@ -247,6 +256,18 @@ spec fn is_split_at<Action: Owned>(steps: [PlannedStep<Action>], place: Int) -> 
   0 <= place <= steps.size and every earlier in 0..place {
     every later in place..steps.size { steps[earlier].rank < steps[later].rank }
   }
+}
+
+// Each choice lies wholly on one side of this place.
+spec fn cuts_no_choice(spans: [Span], place: Int) -> Bool {
+  every span in spans { span.choice_end <= place or place <= span.start }
+}
+
+// The two alternatives share no step, or else the whole of the first one's choice is in the second.
+spec fn is_apart_or_within(first: Span, second: Span) -> Bool {
+  first.end <= second.start
+    or second.end <= first.start
+    or (second.start <= first.start and first.choice_end <= second.end)
 }
 
 // The later alternatives wait for this one, and a step after its choice waits for all or none of

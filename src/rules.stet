@@ -387,6 +387,7 @@ spec fn Run.names_its_doubts(self, blocker: Blocker) -> Bool {
 // claim on the type, since loading a run would then have to compare every pair of steps.
 pub spec fn Run.has_kept_order(self) -> Bool {
   is_laid_out(@steps, @alternatives)
+    and is_nested(@alternatives)
     and has_sent_in_order(@steps, @alternatives)
     and has_passed_no_drop(@steps, @alternatives)
 }
@@ -401,7 +402,9 @@ spec fn has_sent_in_order<Action: Owned, Result: Owned>(
     if subject.forward.sent > 0 {
       not is_in_reserve(alternatives, later) and every earlier in 0..later {
         if follows(steps, later, earlier) {
-          steps[earlier].forward.phase is not :awaiting(_) | :ended(_)
+          steps[earlier].forward.phase is not :awaiting(_)
+            // A step that a drop left between attempts can still be skipped.
+            and (steps[earlier].forward.phase is not :ended(_) or is_dropped(alternatives, earlier))
             and (has_worked(steps[earlier].forward) or not is_chosen(alternatives, earlier))
         }
       }
