@@ -4,7 +4,13 @@ import json
 import ./saga { Outcome, Run, Ticket }
 
 // Everything that can happen to a run.
-pub type Event = advance(Moment) | report(Ticket, Outcome<Int>) | abort | retry | reissue
+pub type Event =
+  | advance(Moment)
+  | report(Ticket, Outcome<Int>)
+  | abort
+  | retry
+  | reissue
+  | skip(Text)
 
 inline fn apply(edit run: Run<Int, Int>, event: Event) {
   match event {
@@ -13,6 +19,7 @@ inline fn apply(edit run: Run<Int, Int>, event: Event) {
     :abort => _ = run.abort()
     :retry => run.retry()
     :reissue => run.reissue()
+    :skip(name) => _ = run.skip(name)
   }
 }
 
@@ -158,6 +165,61 @@ pub fn never_takes_up_a_drop(
   commands = run.advance(later)
   proof_only(
     not was_dropped or every command in commands {
+      command.ticket.step != step or command.ticket.direction is :backward
+    }
+  )
+}
+
+// After a skip, the run asks to be woken at once, and that `advance` gives up on the step as
+// skipped. Only the step's success can come in between to stop that.
+pub fn gives_up_on_a_skip(
+  edit run: Run<Int, Int>,
+  step: Size,
+  name: Str,
+  events: [Event],
+  now: Moment,
+) -> ProofOnly<Bool> {
+  claim result
+
+  spec is_named = run.is_named(step, name)
+  if not run.skip(name) { return proof_only(true) }
+
+  for event in events {
+    invariant not is_named or run.is_skipping(step) or run.has_succeeded(step)
+
+    if event is not :advance(_) { apply(edit run, event) }
+  }
+
+  wake = run.wake_at(now)
+  _ = run.advance(now)
+  proof_only(not is_named or run.has_succeeded(step) or (wake == now and run.has_skipped(step)))
+}
+
+// Once a step has been skipped, its action is never sent again, whatever happens but a retry.
+pub fn never_resends_a_skip(
+  edit run: Run<Int, Int>,
+  step: Size,
+  name: Str,
+  events: [Event],
+  later: Moment,
+) -> ProofOnly<Bool> {
+  claim result
+
+  spec is_named = run.is_named(step, name)
+  if not run.skip(name) { return proof_only(true) }
+
+  for event in events {
+    invariant not is_named
+      or run.is_skipping(step)
+      or run.has_skipped(step)
+      or run.has_succeeded(step)
+
+    if event is not :retry { apply(edit run, event) }
+  }
+
+  commands = run.advance(later)
+  proof_only(
+    not is_named or every command in commands {
       command.ticket.step != step or command.ticket.direction is :backward
     }
   )

@@ -239,6 +239,22 @@ pub fn Run.abort(edit self) -> AbortAnswer {
 //
 // Its attempts stay in doubt, since a service that seems to be down may still act on one.
 pub fn Run.skip(edit self, name: Str) -> Bool {
+  claim result == any index, before in old @steps {
+    (old self).is_named(index, name) and before.forward.can_be_skipped()
+  }
+
+  claim if not result { identical(self, old self) }
+
+  // It touches no other step, and no compensation.
+  claim every index, before in old @steps {
+    identical(@steps[index].backward, before.backward)
+      and if result and (old self).is_named(index, name) {
+        @steps[index].forward.took_skip(before.forward)
+      } else {
+        identical(@steps[index].forward, before.forward)
+      }
+  }
+
   edit named = @steps.first_where(other => other.planned.name == name) else return false
   named.forward.skip()
 }

@@ -273,6 +273,18 @@ pub spec fn Progress.stops_waiting(self, before: Progress<Result>) -> Bool {
     and @in_doubt == before.in_doubt
 }
 
+pub spec fn Progress.can_be_skipped(self) -> Bool {
+  @sent > 0 and @phase is :ready | :awaiting(_) | :ended(_) | :resting(_)
+}
+
+// Whether this is `before`, but about to be given up on as skipped, with no attempt ruled out.
+pub spec fn Progress.took_skip(self, before: Progress<Result>) -> Bool {
+  @phase is :ended(:skipped)
+    and @setbacks == before.setbacks
+    and @sent == before.sent
+    and @in_doubt == before.in_doubt
+}
+
 // Returns how many more times the action could need the run to wake: once to send each attempt that
 // its policy has left, and once to notice how that ended.
 pub spec fn Progress.wakes_left(self, policy: Policy) -> Int {

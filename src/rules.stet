@@ -326,6 +326,27 @@ pub spec fn Run.is_in_doubt(self, ticket: Ticket) -> Bool {
     and attempts_of(sender, ticket.direction).in_doubt.has(ticket.attempt)
 }
 
+// This is the first step with the name. `Run.new` sees to it that there's no other.
+pub spec fn Run.is_named(self, index: Int, name: Str) -> Bool {
+  0 <= index < @steps.size
+    and @steps[index].planned.name == name
+    and every i in 0..index { @steps[i].planned.name != name }
+}
+
+pub spec fn Run.has_succeeded(self, index: Int) -> Bool {
+  @steps.get(index) is some(subject) and has_worked(subject.forward)
+}
+
+// The step has been skipped, and the run has yet to act on that.
+pub spec fn Run.is_skipping(self, index: Int) -> Bool {
+  @steps.get(index) is some(subject) and subject.forward.phase is :ended(:skipped)
+}
+
+// The run has given up on the step because it was skipped.
+pub spec fn Run.has_skipped(self, index: Int) -> Bool {
+  @steps.get(index) is some(subject) and subject.forward.phase is :given_up(:skipped)
+}
+
 pub spec fn Run.is_compensated(self, index: Int) -> Bool {
   @steps.get(index) is some(subject) and has_worked(subject.backward)
 }
