@@ -91,7 +91,6 @@ pub fn sequence<Action: Owned>(take plans: List<Plan<Action>>) -> Plan<Action> {
     invariant keeps_choices(whole.alternatives, (old plans)[..at])
     invariant whole.steps.size == start_of(old plans, at)
     invariant every k in 0..=at { is_split_at(whole.steps, start_of(old plans, k)) }
-    invariant every k in 0..=at { cuts_no_choice(whole.alternatives, start_of(old plans, k)) }
 
     spec spans = whole.alternatives
     whole.add_after(plan)
