@@ -18,3 +18,22 @@ README.md or NOTES.md names each of these gaps, so none counts as a bug. Each wa
 6. **A run takes another run's outcome as its own.** Given the success of the first command of a run that books a car, a run that books a hotel says that it's completed.
 7. **`retry` can't leave out a skipped step.** Past a point of no return, cache is skipped and mail, beside it, is refused. Retrying to get mail going sends cache again too.
 8. **Deeply nested drops are slow.** Each level is `optional(parallel([the level before, a step]))`, every step times out, and the compensations are answered one at a time. That takes 3 ms for 100 levels, 2s for 1,000 and 205s for 5,000, against 0.6s for 5,000 optional steps side by side. A real plan is unlikely to be that deep.
+
+## 2027-01-06, again, at 2f6bdd6
+**No bug was found.** This review looked where the one above didn't, also from separate programs:
+- Upgrades. Callers were built on three earlier versions (6fe3037, 1139f8d and 82589cc) and on this one, and each was given the same 3,000 random histories. The last two got 3,000 more with choices. All decided alike, and this version loaded every run that the others had saved partway, as JSON and as bytes.
+- Every state that four small plans with choices and points of no return can reach on first attempts, with contradictory outcomes, aborts, skips, retries and reissues in any order. Each of the 11 million read back from bytes. The drops and a stuck run's lists were in order with no repeats, and each blocker was listed as remaining and could be settled by hand.
+- Saving actions and results that are themselves runs, text that looks like a saved run, maps, raw JSON, null, and JSON 100 levels deep. All read back, apart from raw JSON's whitespace, which `json.encode` always drops.
+- A sequence of 5,000 steps, there and back, which takes 1.3s, or 2.1s with 100 KB actions and results. 20,000 steps take 44s, since each call looks at every step.
+- The demo run twice at once and paused past a deadline, and with trip.json empty, a folder, a link, removed in use, or impossible to save partway. `stet release` of the package passes too.
+
+### For the owner to decide
+These are beside the eight above. None breaks a stated rule, but each was seen, and could hurt a user. The worst is first.
+
+1. **Saving as README.md and the demo do doesn't protect a run from a change to the caller's types.** Flight succeeds with `Booking { reference: "F-42" }`, whose field is optional, and the run is saved. The caller's next release renames that field. It builds and loads the run without a word, and flight's cancellation goes out with no reference. Renaming an action's case makes the run unreadable instead. With `json.decode_saved` in place of the demo's `json.decode`, and `stet accept`, the compiler stops both. A versioned type's `upgrade` was refused until the run was put inside a type that says `is_saved = true`. Should README.md and the demo show that way?
+2. **A caller that restarts as the demo does undoes a skip.** The plan is a choice of the points of no return visa or amex. Visa is skipped in flight, so the run is stuck on it. The demo calls `reissue` and `retry` on every load, and those calls send visa's charge again. The demo never skips, but README.md offers it as the start to copy. Should it warn of that?
+3. **A clock that's briefly ahead can put off a compensation for as long.** Flight's cancellation fails once, and the `advance` that notices is given a time one year ahead. Once the clock is right again, the run says that it's compensating, and asks to be woken in a year. `retry`, `reissue` and `skip` don't end the pause, though `max_delay` is 1h. Should anything?
+4. **A rollback to before choices is worse than README.md says.** It warns only of runs that have choices, and from JSON 1139f8d does book inn after ritz has succeeded. But from bytes it also refused all of 3,000 runs that this version saved with no choice or skip. Their JSON loaded.
+5. **A declined card is tried again if the answer is late.** Payment times out at 30s, and is then reported `:none_worked`. Its second attempt still goes out at 31s.
+6. **A step that crashes its caller is sent forever.** With one attempt allowed and a `reissue` at each restart, attempt 1,001 goes out, and the run is still running.
+7. **An aborted run still gives a canceled booking.** Flight succeeds and is compensated, and `result_of("flight")` returns its result, though a dropped step has none.
