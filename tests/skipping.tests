@@ -174,3 +174,39 @@ test "skipping a step that a drop left between attempts disturbs nothing after i
   expect driver.advance(0) == "" and driver.run.status() == :completed
   expect driver.run.cause is none and driver.drops() == "a (refused), b (skipped)"
 }
+
+// The flight has succeeded, and the Ritz and its car have gone out.
+fn trip_with_car() -> Driver {
+  stay = parallel([step("ritz", usual), step("car", usual)])
+  var driver = Driver(sequence([step("flight", usual), choice([stay, step("inn", usual)])]))
+  expect driver.advance(0) == "do flight"
+  expect driver.after("do flight", :succeeded(0)) == "do ritz, do car"
+  driver
+}
+
+fn expect_no_skip(edit driver: Driver, name: Str) {
+  before = copy driver.run
+  expect not driver.run.skip(name) and driver.run == before
+}
+
+test "a skip doesn't let a completed run be aborted" {
+  var driver = trip_with_car()
+  expect driver.after("do car", :failed) == "" and driver.after("do ritz", :refused) == "do inn"
+  expect driver.after("do inn", :succeeded(0)) == "" and driver.run.status() == :completed
+
+  expect_no_skip(edit driver, "car")
+  expect driver.run.abort() == :too_late and driver.advance(0) == ""
+  expect driver.drops() == "ritz (refused)"
+}
+
+test "a skip doesn't reopen an aborted run" {
+  var driver = Driver(step("flight", usual))
+  expect driver.advance(0) == "do flight" and driver.after("do flight", :unknown) == ""
+  expect driver.run.abort() == :accepted and driver.advance(0) == "undo flight"
+  expect_no_skip(edit driver, "flight")
+  expect driver.advance(0) == ""
+
+  expect driver.after("undo flight", :succeeded(0)) == "" and driver.run.status() == :aborted
+  expect_no_skip(edit driver, "flight")
+  expect driver.run.status() == :aborted and driver.run.wake_at(at(0)) is none
+}
