@@ -255,6 +255,21 @@ pub fn stays_at_rest(edit run: Run<Int, Int>, later: Moment) -> Bool {
   run.advance(later).is_empty() and run == before
 }
 
+// Nothing but a late success reopens a run that's completed or aborted.
+pub fn stays_finished(edit run: Run<Int, Int>, event: Event) -> ProofOnly<Bool> {
+  claim result
+
+  spec has_kept_order = run.has_kept_order()
+  before = run.status()
+  if before is not :completed | :aborted or event is :report(_, :succeeded(_)) {
+    return proof_only(true)
+  }
+
+  apply(edit run, event)
+  after = run.status()
+  proof_only(not has_kept_order or after == before)
+}
+
 // After a retry, a stuck run sends each of its blockers again.
 pub fn retries_each_blocker(edit run: Run<Int, Int>, now: Moment) -> ProofOnly<Bool> {
   claim result

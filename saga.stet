@@ -115,6 +115,10 @@ pub type Run<Action: Owned + Copy, Result: Owned + Copy> {
   claim every pub method {
     if (old self).has_kept_order() { @has_kept_order() }
   }
+  // Only an outcome can change a run that's completed or aborted.
+  claim every pub method except [report] {
+    if (old self).has_kept_order() and (old self).has_finished() { identical(self, old self) }
+  }
   // No outcome or abort can put off a run's end.
   claim every pub method except [retry, reissue] { @wakes_left() <= (old self).wakes_left() }
 

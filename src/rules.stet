@@ -371,6 +371,15 @@ spec fn Run.has_completed(self) -> Bool {
     and is_all_done(@steps, @alternatives)
 }
 
+spec fn Run.has_aborted(self) -> Bool {
+  not @can_go_on()
+    and @cause is not none
+    and can_turn_back(@steps)
+    and every current in @steps { not remains(current) }
+}
+
+spec fn Run.has_finished(self) -> Bool { @has_completed() or @has_aborted() }
+
 spec fn Run.is_to_do(self, index: Int) -> Bool {
   @steps.get(index) is some(subject)
     and is_chosen(@alternatives, index)
