@@ -1,7 +1,7 @@
 # Notes
 
 ## Open questions
-- Should `skip` say no for a step that the run has stopped retrying without giving up on it, because it's turning back or has dropped the step's alternative? For now it says yes, since the step has gone out and has neither succeeded nor been given up on. So a skip can reopen a finished run until the next `advance`, and an `abort` in between is answered as for any run that's still going.
+None.
 
 ## Rules that must always hold
 1. Nothing is left behind. A run only says that it's aborted once every step that may have completed, even one that timed out, has been compensated. If it can't get there, it says that it's stuck, and names them all.
@@ -16,6 +16,7 @@
 10. A completed run has compensated all that its dropped alternatives may have done, and nothing else.
 11. A dropped alternative is never taken up again, whatever is reported or retried.
 12. A skipped step's action isn't sent again unless `retry` is called, even if the run is saved, loaded and reissued in between.
+13. Nothing but a late success reopens a run that's completed or aborted.
 
 ## Other rules
 - Reporting `:none_worked` does just what reporting `:refused` would do for that ticket and for each earlier ticket of the same step and direction. It can be reported at any time, also for a ticket that has had another outcome. A plain `:refused` speaks for its own attempt alone.
@@ -38,7 +39,8 @@
 - A run is only stuck once every branch has gone as far as it can.
 - A completed run can't be aborted, and an empty plan is completed from the start.
 - A completed run that a late success has reopened can be aborted like any other that's running.
-- A step can be skipped once its action has gone out, until it succeeds or is given up on. The next `advance` gives up on it with the setback `:skipped`, and the run moves on as it does after a refusal.
+- A step can be skipped once its action has gone out, until it succeeds or is given up on. If it's in a dropped alternative, or the run is going backward or has halted, its action also has to be in flight or to have been skipped since the last `advance`. A step that's only held up for now, as by a point of no return in doubt, can be skipped.
+- After a skip, the next `advance` gives up on it with the setback `:skipped`, and the run moves on as it does after a refusal.
 - A skip rules out no attempt. So a skipped step that may have completed is compensated, and a skipped point of no return that's in doubt holds up its fallback and any turning back.
 - Until that `advance`, skipping the step again says yes and changes nothing, and `retry` doesn't call the skip off. The setback is `:skipped` even if a failure or a refusal is reported just before or after. A success that's heard by then still counts, and the step isn't given up on.
 - A skip never touches a compensation, even that of the step that's skipped.

@@ -213,6 +213,11 @@ pub fn Run.report(edit self, ticket: Ticket, take outcome: Outcome<Result>) fail
   // It only ends the wait for its own attempt, and a success is kept with the result that it gave.
   claim if succeeds { @took_in(old self, ticket, old outcome) }
 
+  // Only a success can reopen a run that's completed or aborted.
+  spec stays_finished = (old self).has_kept_order() and old outcome is not :succeeded(_)
+  claim if stays_finished and (old self).has_completed() { @has_completed() }
+  claim if stays_finished and (old self).has_aborted() { @has_aborted() }
+
   if not @has_sent(ticket) { fail UnknownTicket { ticket } }
   @steps[ticket.step].progress(ticket.direction).record(ticket.attempt, outcome)
 }
@@ -239,12 +244,13 @@ pub fn Run.abort(edit self) -> AbortAnswer {
 
 // Stops waiting for the step with this name, so that the next `advance` gives up on it, whatever
 // attempts it has left. Returns false, and changes nothing, unless the step's action has gone out
-// and has neither succeeded nor been given up on.
+// and has neither succeeded nor been given up on. If the run has left the step behind, by dropping
+// it, going backward or halting, it also has to be in flight or to have just been skipped.
 //
 // Its attempts stay in doubt, since a service that seems to be down may still act on one.
 pub fn Run.skip(edit self, name: Str) -> Bool {
-  claim result == any index, before in old @steps {
-    (old self).is_named(index, name) and before.forward.can_be_skipped()
+  claim result == any index in 0..@steps.size {
+    (old self).is_named(index, name) and (old self).can_skip(index)
   }
 
   claim if not result { identical(self, old self) }
@@ -259,8 +265,14 @@ pub fn Run.skip(edit self, name: Str) -> Bool {
       }
   }
 
-  edit named = @steps.first_where(other => other.planned.name == name) else return false
-  named.forward.skip()
+  index = @find_step(name) else return false
+  is_pending = @steps[index].forward.phase is :awaiting(_) | :ended(:skipped)
+  if not is_pending and (@has_dropped(index) or @course() is :backward | :halted) { return false }
+  @steps[index].forward.skip()
+}
+
+fn Run.find_step(self, name: Str) -> Size? {
+  @steps.find_where(other => other.planned.name == name)
 }
 
 // Gives each of a stuck run's blockers a new set of attempts, starting at the next `advance`. It
@@ -485,8 +497,8 @@ pub fn Run.result_of(self, name: Str) -> Result? {
     }
   }
 
-  index = try @steps.find_where(other => other.planned.name == name)
-  if @alternatives.any(other => other.is_dropped() and other.span.holds(index)) { return none }
+  index = try @find_step(name)
+  if @has_dropped(index) { return none }
   @steps[index].forward.value()
 }
 

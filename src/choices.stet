@@ -26,6 +26,11 @@ type Standing =
 
 fn Alternative.is_dropped(self) -> Bool { @fate is :dropped(_, _) }
 
+// Whether this step is in a dropped alternative.
+fn Run.has_dropped(self, index: Size) -> Bool {
+  @alternatives.any(other => other.is_dropped() and other.span.holds(index))
+}
+
 fn Run.should_drop(self, alternative: Alternative) -> Bool {
   require alternative.span.start <= alternative.span.end <= @steps.size
   claim result == is_droppable(@steps, alternative)

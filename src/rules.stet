@@ -337,6 +337,19 @@ pub spec fn Run.has_succeeded(self, index: Int) -> Bool {
   @steps.get(index) is some(subject) and has_worked(subject.forward)
 }
 
+// The step is in a dropped alternative, or the run is going backward or has halted.
+spec fn Run.has_left_behind(self, index: Int) -> Bool {
+  is_dropped(@alternatives, index)
+    or (@cause is not none and can_turn_back(@steps))
+    or is_contradicted(@steps, @alternatives)
+}
+
+spec fn Run.can_skip(self, index: Int) -> Bool {
+  attempts = @steps.get(index)?.forward else return false
+  attempts.can_be_skipped()
+    and (attempts.phase is :awaiting(_) or @is_skipping(index) or not @has_left_behind(index))
+}
+
 // The step has been skipped, and the run has yet to act on that.
 pub spec fn Run.is_skipping(self, index: Int) -> Bool {
   @steps.get(index) is some(subject) and subject.forward.phase is :ended(:skipped)
@@ -433,7 +446,7 @@ spec fn has_sent_in_order<Action: Owned, Result: Owned>(
       not is_in_reserve(alternatives, later) and every earlier in 0..later {
         if follows(steps, later, earlier) {
           steps[earlier].forward.phase is not :awaiting(_)
-            // A step that a drop left between attempts can still be skipped.
+            // An earlier version could skip a dropped step at any time, and its runs still load.
             and (steps[earlier].forward.phase is not :ended(_) or is_dropped(alternatives, earlier))
             and (has_worked(steps[earlier].forward) or not is_chosen(alternatives, earlier))
         }

@@ -275,7 +275,10 @@ pub fn History.add_abort(edit self, now: Moment, answer: AbortAnswer) {
 }
 
 pub fn History.can_skip(self, step: Int) -> Bool {
-  @latest(step, :forward) is not none and @given_up(step, :forward) is none
+  last = @latest(step, :forward) else return false
+  is_in_flight_or_just_skipped = @endings.get(last) is none | some(:reported(:skipped))
+  is_left_behind = @is_dropped(step) or @course() is :backward | :halted
+  @given_up(step, :forward) is none and (is_in_flight_or_just_skipped or not is_left_behind)
 }
 
 // Checks the answer to a skip. If it was taken, it replaces whatever ended the last attempt.

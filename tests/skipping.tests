@@ -155,24 +155,25 @@ test "a skip ends an aborted run's wait for a step in flight" {
   expect driver.after_skipping("ritz") == "undo ritz" and driver.run.cause == :requested
 }
 
-test "skipping a step that's being compensated leaves its compensation alone" {
+test "a step that's being compensated can't be skipped, and its compensation goes on" {
   var driver = Driver(step("a", usual))
   expect driver.advance(0) == "do a" and driver.run.abort() == :accepted
   expect driver.after("do a", :unknown) == "undo a"
-  expect driver.after_skipping("a") == "" and driver.run.wake_at(at(0)) == at(30)
+  expect_no_skip(edit driver, "a")
+  expect driver.advance(0) == "" and driver.run.wake_at(at(0)) == at(30)
   expect driver.after("undo a", :failed) == "" and driver.advance(1) == "undo a"
 }
 
-test "skipping a step that a drop left between attempts disturbs nothing after it" {
+test "a step that a drop left between attempts can't be skipped, and so drops nothing more" {
   inner = choice([step("b", usual), step("c")])
   var driver = Driver(sequence([optional(parallel([step("a"), inner])), step("d")]))
   expect driver.advance(0) == "do a, do b" and driver.after("do b", :failed) == ""
   expect driver.after("do a", :refused) == "do d" and driver.after("do d", :succeeded(0)) == ""
   expect driver.run.status() == :completed
 
-  expect driver.run.skip("b") and driver.run.status() == :running
+  expect_no_skip(edit driver, "b")
   expect driver.advance(0) == "" and driver.run.status() == :completed
-  expect driver.run.cause is none and driver.drops() == "a (refused), b (skipped)"
+  expect driver.run.cause is none and driver.drops() == "a (refused)"
 }
 
 // The flight has succeeded, and the Ritz and its car have gone out.
@@ -209,4 +210,37 @@ test "a skip doesn't reopen an aborted run" {
   expect driver.after("undo flight", :succeeded(0)) == "" and driver.run.status() == :aborted
   expect_no_skip(edit driver, "flight")
   expect driver.run.status() == :aborted and driver.run.wake_at(at(0)) is none
+}
+
+test "a dropped step that's in flight can be skipped, and again until the next advance" {
+  var driver = trip_with_car()
+  expect driver.after("do ritz", :refused) == ""
+  expect driver.run.skip("car") and driver.after_skipping("car") == "undo car"
+  expect_no_skip(edit driver, "car")
+  expect driver.after("undo car", :succeeded(0)) == "do inn"
+}
+
+test "a dropped step can't be skipped once an outcome or a reissue has ended its flight" {
+  var driver = trip_with_car()
+  expect driver.after("do ritz", :refused) == ""
+  if each(false, true) { driver.answer("do car", :unknown) } else { driver.run.reissue() }
+  expect_no_skip(edit driver, "car")
+  expect driver.advance(0) == "undo car"
+}
+
+test "a halted run only takes a skip for a step that's in flight" {
+  var driver = Driver(parallel([optional(no_return("visa")), step("a", usual), step("b", usual)]))
+  expect driver.advance(0) == "do visa, do a, do b" and driver.after("do a", :failed) == ""
+  expect driver.after("do visa", :refused) == "" and driver.after("do visa", :succeeded(0)) == ""
+  expect_no_skip(edit driver, "a")
+  expect driver.after_skipping("b") == "" and driver.stuck()?.course == :halted
+}
+
+test "a step that's only held up by a point of no return in doubt can be skipped" {
+  steps = parallel([no_return("pay", usual), step("a", usual), step("b", usual)])
+  var driver = Driver(if each(false, true) { optional(steps) } else { steps })
+  expect driver.advance(0) == "do pay, do a, do b" and driver.after("do a", :failed) == ""
+  expect driver.after("do b", :refused) == "" and driver.advance(1) == ""
+  expect driver.after_skipping("a") == "" and driver.after("do pay", :succeeded(0)) == ""
+  expect "{driver.run.status()}" == "stuck on a (skipped), b (refused); to do: a, b"
 }
