@@ -9,6 +9,7 @@ pub type Event =
   | report(Ticket, Outcome<Int>)
   | abort
   | retry
+  | retry_step(Text)
   | reissue
   | skip(Text)
 
@@ -18,6 +19,7 @@ inline fn apply(edit run: Run<Int, Int>, event: Event) {
     :report(ticket, outcome) => run.report(ticket, outcome) catch _ {}
     :abort => _ = run.abort()
     :retry => run.retry()
+    :retry_step(name) => _ = run.retry_step(name)
     :reissue => run.reissue()
     :skip(name) => _ = run.skip(name)
   }
@@ -214,7 +216,7 @@ pub fn never_resends_a_skip(
       or run.has_skipped(step)
       or run.has_succeeded(step)
 
-    if event is not :retry { apply(edit run, event) }
+    if event is not :retry and event != :retry_step(name) { apply(edit run, event) }
   }
 
   commands = run.advance(later)

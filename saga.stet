@@ -120,7 +120,9 @@ pub type Run<Action: Owned + Copy, Result: Owned + Copy> {
     if (old self).has_kept_order() and (old self).has_finished() { identical(self, old self) }
   }
   // No outcome or abort can put off a run's end.
-  claim every pub method except [retry, reissue] { @wakes_left() <= (old self).wakes_left() }
+  claim every pub method except [retry, retry_step, reissue] {
+    @wakes_left() <= (old self).wakes_left()
+  }
 
 pub Run<Action: Owned + Copy + Json, Result: Owned + Copy + Json> is Json { omits_defaults = true }
 pub Run<Action: Owned + Copy + Bytes<For>, Result: Owned + Copy + Bytes<For>> is Bytes
@@ -287,7 +289,7 @@ pub fn Run.retry(edit self) {
   claim every index, before in old @steps {
     every direction: Direction {
       (was, after) = (attempts_of(before, direction), attempts_of(@steps[index], direction))
-      if (old self).is_wanted(index, direction) and was.phase is :given_up(_) {
+      if (old self).can_retry(index, direction) {
         after.starts_over(was)
       } else {
         identical(after, was)
@@ -308,10 +310,40 @@ pub fn Run.retry(edit self) {
       }
     }
 
-    @steps[turn.step].progress(turn.direction).revive()
+    _ = @steps[turn.step].progress(turn.direction).revive()
   }
 
   proof no_news_keeps_turns(old @steps, @steps, @alternatives)
+}
+
+// Gives a new set of attempts to just the action or compensation of the step with this name,
+// starting at the next `advance`. Returns false, and changes nothing, unless that has been given up
+// on and it's its turn.
+pub fn Run.retry_step(edit self, name: Str) -> Bool {
+  claim result == any index in 0..@steps.size {
+    (old self).is_named(index, name)
+      and ((old self).can_retry(index, :forward) or (old self).can_retry(index, :backward))
+  }
+
+  claim if not result { identical(self, old self) }
+
+  claim every index, before in old @steps {
+    every direction: Direction {
+      (was, after) = (attempts_of(before, direction), attempts_of(@steps[index], direction))
+      if (old self).is_named(index, name) and (old self).can_retry(index, direction) {
+        after.starts_over(was) and @is_ready(index, direction)
+      } else {
+        identical(after, was)
+      }
+    }
+  }
+
+  named = @find_step(name) else return false
+  turn = @turns().first_where(other => other.step == named) else return false
+  was_revived = @steps[named].progress(turn.direction).revive()
+
+  proof no_news_keeps_turns(old @steps, @steps, @alternatives)
+  was_revived
 }
 
 // Stops waiting for the commands in flight, as after a restart that may have lost them, so that the

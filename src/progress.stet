@@ -153,11 +153,12 @@ pub fn Progress.skip(edit self) -> Bool {
   true
 }
 
-// Starts the policy over, if it has given up.
-pub fn Progress.revive(edit self) {
-  if @phase is not :given_up(_) { return }
+// Starts the policy over. Returns false, and does nothing, unless it has given up.
+pub fn Progress.revive(edit self) -> Bool {
+  if @phase is not :given_up(_) { return false }
   @phase = :ready
   @setbacks = 0
+  true
 }
 
 // Whether what was known of the attempts in `before` is still known, though there may be new ones.

@@ -405,6 +405,11 @@ spec fn Run.is_to_undo(self, index: Int, course: Course) -> Bool {
     and (course is not :forward or is_dropped(@alternatives, index))
 }
 
+// It's the turn of this step's action or compensation, but that has been given up on.
+spec fn Run.can_retry(self, index: Int, direction: Direction) -> Bool {
+  @is_wanted(index, direction) and attempts_of(@steps[index], direction).phase is :given_up(_)
+}
+
 // The blocker describes an action that's wanted, but has been given up on.
 spec fn Run.is_blocked_by(self, blocker: Blocker) -> Bool {
   ticket = blocker.ticket

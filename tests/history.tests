@@ -31,7 +31,7 @@ pub data History {
   endings: Map<Ticket, Ending> = Map(),
   // The attempts that no longer count against their policy, because of a `retry`.
   forgiven: Set<Ticket> = Set(),
-  // The steps that have been skipped since the last `retry`.
+  // The steps that have been skipped, and whose actions haven't been retried since.
   skipped: Set<Int> = Set(),
   cause: Cause? = none,
   // For each alternative, the first of its own steps that was given up on.
@@ -298,11 +298,21 @@ pub fn History.add_reissue(edit self) {
 }
 
 pub fn History.add_retry(edit self) {
-  @skipped = Set()
-  for step in @wanted() {
-    direction = @direction(step)
-    if @given_up(step, direction) is not none { @forgiven.extend(@sent(step, direction)) }
-  }
+  for step in @wanted() { @add_retry_of(step, @can_retry(step)) }
+}
+
+pub fn History.can_retry(self, step: Int) -> Bool {
+  @wanted().has(step) and @given_up(step, @direction(step)) is not none
+}
+
+// Checks the answer to a retry of one step, and notes it if it was taken.
+pub fn History.add_retry_of(edit self, step: Int, was_taken: Bool) {
+  expect was_taken == @can_retry(step)
+  if not was_taken { return }
+
+  direction = @direction(step)
+  @forgiven.extend(@sent(step, direction))
+  if direction is :forward { @skipped.retain(other => other != step) }
 }
 
 fn History.direction(self, step: Int) -> Direction {

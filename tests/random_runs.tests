@@ -124,6 +124,15 @@ fn World.retry(edit self) {
   @history.add_retry()
 }
 
+// Asks to retry a step that can be retried, or now and then any step.
+fn World.retry_some_step(edit self) {
+  is_any = @rng.below(3) == 0
+  step = @rng.choice(@history.where_true(other => is_any or @history.can_retry(other))) else return
+  @retry_step(step)
+}
+
+fn World.retry_step(edit self, step: Int) { @history.add_retry_of(step, @run.retry_step("{step}")) }
+
 // Answers a recent command, or now and then an old one.
 fn World.answer_some_command(edit self) {
   commands = @history.commands.last_items(if @rng.below(4) == 0 { 99 } else { 3 })
@@ -149,7 +158,7 @@ fn World.say_none_worked(edit self) {
 }
 
 fn World.take_random_turn(edit self, has_skips: Bool) {
-  match @rng.below(if has_skips { 70 } else { 63 }) {
+  match @rng.below(if has_skips { 72 } else { 65 }) {
     0 => @abort()
     1 => @reissue()
     2 => @retry()
@@ -157,7 +166,8 @@ fn World.take_random_turn(edit self, has_skips: Bool) {
     4..=9 => @now += 1s * @rng.below(7)
     10..=29 => @advance()
     30..=32 => @say_none_worked()
-    63..=69 => @skip_some_step()
+    63..=64 => @retry_some_step()
+    65..=71 => @skip_some_step()
     else => @answer_some_command()
   }
 

@@ -1,4 +1,4 @@
-import saga { Blocker, sequence }
+import saga { Blocker, optional, parallel, sequence }
 import ./driver { Driver, no_return, step, twice }
 
 fn blocker_of(driver: Driver) -> Blocker {
@@ -73,4 +73,32 @@ test "an aborted run compensates a lost command instead of reissuing it" {
   expect driver.advance(0) == "do a" and driver.run.abort() == :accepted
   driver.run.reissue()
   expect driver.advance(1) == "undo a"
+}
+
+test "retrying a step by name gives its compensation all of its attempts again" {
+  var driver = stuck_undoing()
+  expect driver.run.retry_step("b") and not driver.run.retry_step("b")
+  expect driver.advance(0) == "undo b" and driver.advance(10) == ""
+  expect driver.advance(11) == "undo b" and driver.advance(21) == ""
+  expect blocker_of(driver).name == "b"
+}
+
+test "retrying one blocker by name leaves the one beside it" {
+  var driver = Driver(sequence([no_return("pay"), parallel([step("a"), step("b")])]))
+  driver.complete(["pay"])
+  expect driver.advance(10) == "" and driver.run.retry_step("b")
+  expect driver.advance(10) == "do b" and driver.after("do b", :succeeded(0)) == ""
+  expect "{driver.run.status()}" == "stuck on a (timed_out); to do: a"
+}
+
+test "a step can't be retried by name unless it's been given up on and it's its turn" {
+  var driver = stuck_undoing()
+  before = copy driver.run
+  expect not driver.run.retry_step(each("a", "c", "taxi")) and driver.run == before
+}
+
+test "retrying a dropped step by name doesn't take it up again" {
+  var driver = Driver(optional(step("a")))
+  expect driver.advance(0) == "do a" and driver.after("do a", :refused) == ""
+  expect not driver.run.retry_step("a") and driver.run.status() == :completed
 }
