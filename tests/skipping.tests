@@ -244,3 +244,36 @@ test "a step that's only held up by a point of no return in doubt can be skipped
   expect driver.after_skipping("a") == "" and driver.after("do pay", :succeeded(0)) == ""
   expect "{driver.run.status()}" == "stuck on a (skipped), b (refused); to do: a, b"
 }
+
+test "a restart that reissues and retries doesn't charge a skipped card" {
+  var driver = Driver(choice([no_return("visa", usual), no_return("amex", usual)]))
+  expect driver.advance(0) == "do visa" and driver.after_skipping("visa") == ""
+
+  driver.run = json.decode<Run<Text, Int>>(json.encode(driver.run))
+  driver.run.reissue()
+  driver.run.retry()
+  expect driver.advance(0) == ""
+  expect "{driver.run.status()}" == "stuck on visa (skipped); to do: visa"
+  expect driver.after("do visa", :none_worked) == "do amex"
+}
+
+test "a plain retry passes over a skipped blocker, which has to be retried by name" {
+  after_dns = parallel([step("cache", usual), step("mail", usual)])
+  var driver = Driver(sequence([no_return("dns", usual), after_dns]))
+  driver.complete(["dns"])
+  expect driver.after_skipping("cache") == "" and driver.after("do mail", :refused) == ""
+
+  driver.run.retry()
+  expect driver.advance(0) == "do mail" and driver.sent.last()?.ticket.attempt == 2
+  expect driver.after("do mail", :succeeded(0)) == ""
+  expect "{driver.run.status()}" == "stuck on cache (skipped); to do: cache"
+
+  stuck = copy driver.run
+  for name in ["mail", "dns", "taxi"] {
+    expect not driver.run.retry_step(name) and driver.run == stuck and driver.advance(0) == ""
+  }
+
+  expect driver.run.retry_step("cache") and driver.advance(0) == "do cache"
+  expect driver.sent.last()?.ticket.attempt == 2
+  expect driver.after("do cache", :succeeded(0)) == "" and driver.run.status() == :completed
+}
