@@ -197,7 +197,7 @@ pub fn gives_up_on_a_skip(
   proof_only(not is_named or run.has_succeeded(step) or (wake == now and run.has_skipped(step)))
 }
 
-// Once a step has been skipped, its action is never sent again, whatever happens but a retry.
+// Once a step has been skipped, its action is never sent again, unless it's retried by its name.
 pub fn never_resends_a_skip(
   edit run: Run<Int, Int>,
   step: Size,
@@ -216,7 +216,7 @@ pub fn never_resends_a_skip(
       or run.has_skipped(step)
       or run.has_succeeded(step)
 
-    if event is not :retry and event != :retry_step(name) { apply(edit run, event) }
+    if event != :retry_step(name) { apply(edit run, event) }
   }
 
   commands = run.advance(later)

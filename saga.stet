@@ -119,6 +119,14 @@ pub type Run<Action: Owned + Copy, Result: Owned + Copy> {
   claim every pub method except [report] {
     if (old self).has_kept_order() and (old self).has_finished() { identical(self, old self) }
   }
+  // Only a success, or a retry by name, calls off a skip.
+  claim every pub method except [retry_step] {
+    every index in 0..@steps.size {
+      if (old self).is_skipping(index) or (old self).has_skipped(index) {
+        @is_skipping(index) or @has_skipped(index) or @has_succeeded(index)
+      }
+    }
+  }
   // No outcome or abort can put off a run's end.
   claim every pub method except [retry, retry_step, reissue] {
     @wakes_left() <= (old self).wakes_left()
