@@ -15,7 +15,7 @@ None.
 9. Nobody is booked or charged twice. No alternative starts while an earlier one may have left something to undo or passed a point of no return.
 10. A completed run has compensated all that its dropped alternatives may have done, and nothing else.
 11. A dropped alternative is never taken up again, whatever is reported or retried.
-12. A skipped step's action isn't sent again unless `retry` is called, even if the run is saved, loaded and reissued in between.
+12. A skipped step's action isn't sent again until that step is retried by its name, even if the run is saved, loaded, reissued and retried in between.
 13. Nothing but a late success reopens a run that's completed or aborted.
 
 ## Other rules
@@ -30,7 +30,7 @@ None.
 - A success overrides an earlier report that its attempt had no effect, `:none_worked` included, so it can reopen an aborted run. Its step is then compensated, even if those before it already have been. If that's a point of no return, and the run has sent a compensation to turn back or has dropped an alternative around it, the run halts: it's stuck for good, unwinds nothing more, and lists what remains in both directions.
 - While a run wants to turn back and a point of no return is in doubt, it retries only that step, and goes on unwinding its dropped alternatives.
 - Only `advance` drops an alternative. So a point of no return whose success is heard before then keeps its alternative, even if all of its attempts had been ruled out.
-- A drop that's waiting on a point of no return keeps the step and setback that first called for it. Neither `retry` nor that step's late success calls it off, unless it's a point of no return.
+- A drop that's waiting on a point of no return keeps the step and setback that first called for it. Neither a retry nor that step's late success calls it off, unless it's a point of no return.
 - Giving up on a step drops its alternative even if the run is turning back, or an alternative around that one has been dropped. A compensation that was sent to turn back still counts as turning back afterward.
 - Where dropped alternatives nest, a late success waits only for steps in the innermost one, whichever way the run is going.
 - While a late success in a dropped alternative remains to be compensated, the steps after it aren't retried either, and aren't blockers.
@@ -42,8 +42,8 @@ None.
 - A step can be skipped once its action has gone out, until it succeeds or is given up on. If it's in a dropped alternative, or the run is going backward or has halted, its action also has to be in flight or to have been skipped since the last `advance`. A step that's only held up for now, as by a point of no return in doubt, can be skipped.
 - After a skip, the next `advance` gives up on it with the setback `:skipped`, and the run moves on as it does after a refusal.
 - A skip rules out no attempt. So a skipped step that may have completed is compensated, and a skipped point of no return that's in doubt holds up its fallback and any turning back.
-- Until that `advance`, skipping the step again says yes and changes nothing, and `retry` doesn't call the skip off. The setback is `:skipped` even if a failure or a refusal is reported just before or after. A success that's heard by then still counts, and the step isn't given up on.
-- A skip never touches a compensation, even that of the step that's skipped.
+- Until that `advance`, skipping the step again says yes and changes nothing, and neither `retry` nor `retry_step` calls the skip off. The setback is `:skipped` even if a failure or a refusal is reported just before or after. A success that's heard by then still counts, and the step isn't given up on.
+- A skip never touches a compensation, even that of the step that's skipped, which `retry` treats like any other.
 - An attempt times out at its deadline exactly, and the pause before a retry counts from the `advance` that notices. A clock that goes back only delays them.
 - Sending each outcome to the right run, and keeping a saved run whole, are up to the caller. A run takes another run's outcome as its own if the ticket's numbers match, and one that has lost its `cause` field before any compensation forgets a requested abort.
 - Saved runs and tickets have to stay readable, as JSON and as bytes. tests/saved_run.json and tests/saved_runs/ are from the versions that first wrote them, and are never rewritten.

@@ -272,7 +272,7 @@ pub fn stays_finished(edit run: Run<Int, Int>, event: Event) -> ProofOnly<Bool> 
   proof_only(not has_kept_order or after == before)
 }
 
-// After a retry, a stuck run sends each of its blockers again.
+// After a retry, a stuck run sends each of its blockers again, apart from those that were skipped.
 pub fn retries_each_blocker(edit run: Run<Int, Int>, now: Moment) -> ProofOnly<Bool> {
   claim result
 
@@ -285,11 +285,37 @@ pub fn retries_each_blocker(edit run: Run<Int, Int>, now: Moment) -> ProofOnly<B
   commands = run.advance(now)
   proof_only(
     every blocker in stuck.blockers {
-      any command in commands {
+      blocker.setback is :skipped or any command in commands {
         command.ticket.step == blocker.ticket.step
           and command.ticket.direction == blocker.ticket.direction
       }
     }
+  )
+}
+
+// Any blocker, even one that was skipped, is sent again once it's retried by its name.
+pub fn retries_a_blocker_by_name(
+  edit run: Run<Int, Int>,
+  pick: Size,
+  now: Moment,
+) -> ProofOnly<Bool> {
+  claim result
+
+  :stuck(stuck) = run.status() else return proof_only(true)
+  blocker = stuck.blockers.get(pick) else return proof_only(true)
+  spec is_named = run.is_named(blocker.ticket.step, blocker.name)
+  prove not run.has_news(now)
+
+  was_taken = run.retry_step(blocker.name)
+  prove not run.has_news(now)
+
+  commands = run.advance(now)
+  proof_only(
+    not is_named
+      or (was_taken and any command in commands {
+        command.ticket.step == blocker.ticket.step
+          and command.ticket.direction == blocker.ticket.direction
+      })
   )
 }
 

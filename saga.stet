@@ -286,10 +286,11 @@ fn Run.find_step(self, name: Str) -> Size? {
 }
 
 // Gives each of a stuck run's blockers a new set of attempts, starting at the next `advance`. It
-// also works on a branch that has given up while others are still going.
+// also works on a branch that has given up while others are still going. It passes over an action
+// that was skipped, which only `retry_step` sends again.
 pub fn Run.retry(edit self) {
   claim every blocker: Blocker {
-    if (old self).is_blocked_by(blocker) {
+    if (old self).is_blocked_by(blocker) and blocker.setback is not :skipped {
       @is_ready(blocker.ticket.step, blocker.ticket.direction)
     }
   }
@@ -297,7 +298,7 @@ pub fn Run.retry(edit self) {
   claim every index, before in old @steps {
     every direction: Direction {
       (was, after) = (attempts_of(before, direction), attempts_of(@steps[index], direction))
-      if (old self).can_retry(index, direction) {
+      if (old self).can_retry(index, direction) and was.phase is not :given_up(:skipped) {
         after.starts_over(was)
       } else {
         identical(after, was)
@@ -310,7 +311,9 @@ pub fn Run.retry(edit self) {
     invariant every i, before in old @steps {
       every direction: Direction {
         (was, after) = (attempts_of(before, direction), attempts_of(@steps[i], direction))
-        if turns[..at].has(Turn { step: i, direction }) and was.phase is :given_up(_) {
+        if turns[..at].has(Turn { step: i, direction })
+            and was.phase is :given_up(setback)
+            and setback is not :skipped {
           after.starts_over(was)
         } else {
           identical(after, was)
@@ -318,7 +321,8 @@ pub fn Run.retry(edit self) {
       }
     }
 
-    _ = @steps[turn.step].progress(turn.direction).revive()
+    edit wanted = @steps[turn.step].progress(turn.direction)
+    if wanted.phase is not :given_up(:skipped) { _ = wanted.revive() }
   }
 
   proof no_news_keeps_turns(old @steps, @steps, @alternatives)

@@ -102,6 +102,7 @@ fn load_or_start(hotel: Str, card: Str) -> Trip {
   }
 
   // Whatever was in flight ended with the last process, and a stuck trip is worth another try.
+  // Neither call sends a step that was skipped.
   var trip = json.decode<Trip>(saved)
   trip.reissue()
   trip.retry()

@@ -298,7 +298,10 @@ pub fn History.add_reissue(edit self) {
 }
 
 pub fn History.add_retry(edit self) {
-  for step in @wanted() { @add_retry_of(step, @can_retry(step)) }
+  for step in @wanted() {
+    is_passed_over = @direction(step) is :forward and @skipped.has(step)
+    if not is_passed_over { @add_retry_of(step, @can_retry(step)) }
+  }
 }
 
 pub fn History.can_retry(self, step: Int) -> Bool {

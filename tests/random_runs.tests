@@ -230,6 +230,7 @@ fn try_random_turns(seed: u64, turns: u8, has_choices: Bool, has_skips: Bool = f
   // Once its services are back, a stuck run can be finished.
   for _ in 0..=world.history.steps.size {
     world.retry()
+    for step in world.history.skipped.keys() { world.retry_step(step) }
     world.settle(is_healthy: true)
   }
 

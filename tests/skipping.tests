@@ -75,7 +75,7 @@ test "a compensation can't be skipped" {
   expect driver.sent.last()?.ticket.attempt == 2
 }
 
-test "past a point of no return, a skipped step is a blocker that can be retried" {
+test "past a point of no return, a skipped step is a blocker that can be retried by name" {
   var driver = Driver(sequence([no_return("dns", usual), step("cache", usual)]))
   driver.complete(["dns"])
   expect driver.after("do cache", :failed) == "" and driver.after_skipping("cache") == ""
@@ -86,7 +86,7 @@ test "past a point of no return, a skipped step is a blocker that can be retried
     == Stuck { course: :forward, blockers: [blocker], to_do: ["cache"], to_undo: [] }
   expect "{driver.run.status()}" == "stuck on cache (skipped); to do: cache"
 
-  driver.run.retry()
+  expect driver.run.retry_step("cache")
   expect driver.advance(0) == "do cache" and driver.sent.last()?.ticket.attempt == 2
   expect driver.after("do cache", :succeeded(0)) == "" and driver.run.status() == :completed
 }
@@ -104,8 +104,7 @@ test "a step can be skipped while it's waiting to be reissued or retried" {
   driver.run.reissue()
   expect driver.after_skipping("cache") == ""
 
-  driver.run.retry()
-  expect driver.after_skipping("cache") == ""
+  expect driver.run.retry_step("cache") and driver.after_skipping("cache") == ""
   expect "{driver.run.status()}" == "stuck on cache (skipped); to do: cache"
 }
 
@@ -276,4 +275,11 @@ test "a plain retry passes over a skipped blocker, which has to be retried by na
   expect driver.run.retry_step("cache") and driver.advance(0) == "do cache"
   expect driver.sent.last()?.ticket.attempt == 2
   expect driver.after("do cache", :succeeded(0)) == "" and driver.run.status() == :completed
+}
+
+test "a skipped step's compensation is retried like any other" {
+  var driver = trip()
+  expect driver.after_skipping("ritz") == "undo ritz" and driver.after("undo ritz", :refused) == ""
+  if each(false, true) { driver.run.retry() } else { expect driver.run.retry_step("ritz") }
+  expect driver.advance(0) == "undo ritz" and driver.after("undo ritz", :succeeded(0)) == "do inn"
 }
