@@ -4,7 +4,7 @@ import saga { Command, Outcome, Plan, Policy, Run, Stuck, Ticket }
 pub const once = Policy { timeout: 10s, attempts: 1 }
 pub const twice = Policy { timeout: 10s, attempts: 2, first_delay: 1s }
 
-pub fn at(seconds: u16) -> Moment { Moment.from_seconds(seconds) }
+pub fn at(seconds: u32) -> Moment { Moment.from_seconds(seconds) }
 
 // The step "a" has the actions "do a" and "undo a".
 pub fn step(name: Str, policy: Policy = once) -> Plan<Text> {
@@ -15,12 +15,12 @@ pub fn no_return(name: Str, policy: Policy = once) -> Plan<Text> {
   saga.point_of_no_return(name, Text("do {name}"), policy)
 }
 
-pub data Driver { run: Run<Text, Int>, sent: List<Command<Text, Int>> = [], seconds: u16 = 0 }
+pub data Driver { run: Run<Text, Int>, sent: List<Command<Text, Int>> = [], seconds: u32 = 0 }
 
 pub fn Driver.new(take plan: Plan<Text>) -> Driver { Driver { run: Run.new(plan) } }
 
 // Advances to this many seconds, and lists the actions that came back.
-pub fn Driver.advance(edit self, seconds: u16) -> Text {
+pub fn Driver.advance(edit self, seconds: u32) -> Text {
   @seconds = seconds
   commands = @run.advance(at(seconds))
   @sent.extend(commands)
