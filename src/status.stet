@@ -218,6 +218,16 @@ pub fn Run.wake_at(self, now: Moment) -> Moment? {
 
   claim if has_drop_due(@steps, @alternatives) { result == now }
 
+  // Whatever times it was given before, it never puts off an attempt by more than the longest pause
+  // of that action's own policy.
+  claim every index, current in @steps {
+    every direction: Direction {
+      if @is_wanted(index, direction) and attempts_of(current, direction).phase is :resting(_) {
+        is_no_later(result, now + policy_of(current, direction).max_delay)
+      }
+    }
+  }
+
   if @has_drops_due() { return now }
 
   var earliest: Moment? = none
