@@ -69,7 +69,7 @@ fn Run.send_wanted(edit self, now: Moment) -> List<Command<Action, Result>> {
   claim every index, before in old @steps {
     every direction: Direction {
       (was, after) = (attempts_of(before, direction), attempts_of(@steps[index], direction))
-      if (old self).is_wanted(index, direction) and has_rested(was, now) {
+      if (old self).is_wanted(index, direction) and has_rested(before, direction, now) {
         has_command(result, index, direction)
           and after.phase is :awaiting(_)
           and after.made_attempt(was, now)
@@ -132,7 +132,7 @@ fn send_due<Action: Owned + Copy, Result: Owned + Copy>(
   }
 
   claim every turn in turns {
-    if has_rested(attempts_of((old steps)[turn.step], turn.direction), now) {
+    if has_rested((old steps)[turn.step], turn.direction, now) {
       has_command(result, turn.step, turn.direction)
     }
   }
@@ -146,7 +146,7 @@ fn send_due<Action: Owned + Copy, Result: Owned + Copy>(
     every way: Direction {
       (was, after) = (attempts_of(before, way), attempts_of(steps[index], way))
       if has_command(result, index, way) {
-        has_rested(was, now)
+        has_rested(before, way, now)
           and after.phase is :awaiting(_)
           and after.made_attempt(was, now)
           and after.wakes_left(policy_of(before, way)) < was.wakes_left(policy_of(before, way))
@@ -164,7 +164,7 @@ fn send_due<Action: Owned + Copy, Result: Owned + Copy>(
     }
 
     edit current = steps[turn.step]
-    if current.progress(turn.direction).is_due(now) {
+    if current.progress(turn.direction).is_due(current.policy(turn.direction), now) {
       commands.push(current.send(turn.step, turn.direction, now))
     }
   }

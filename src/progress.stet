@@ -72,8 +72,18 @@ pub fn Progress.may_have_completed(self) -> Bool { @has_succeeded() or not @in_d
 
 pub fn Progress.is_in_flight(self) -> Bool { @phase is :awaiting(_) }
 
-pub fn Progress.is_due(self, now: Moment) -> Bool {
-  @phase is :ready or (@phase is :resting(until) and until <= now)
+// Returns when the next attempt can be sent, which is never before `now`. A pause that would end
+// more than the longest pause from now was set by a clock that has since gone back, and is over.
+pub fn Progress.next_attempt_at(self, policy: Policy, now: Moment) -> Moment? {
+  match @phase {
+    :resting(until) if now < until <= now + policy.max_delay => until
+    :ready | :resting(_) => now
+    :awaiting(_) | :ended(_) | :given_up(_) | :succeeded(_) => none
+  }
+}
+
+pub fn Progress.is_due(self, policy: Policy, now: Moment) -> Bool {
+  @next_attempt_at(policy, now) == now
 }
 
 // Whether there's anything for `observe` to act on.
@@ -81,14 +91,11 @@ pub fn Progress.has_setback(self, now: Moment) -> Bool {
   @phase is :ended(_) or (@phase is :awaiting(deadline) and deadline <= now)
 }
 
-// Returns when to look at this again, which is never before `now`. An attempt in flight is always
-// seen through, but a retry only counts if the run still wants the action.
-pub fn Progress.wake_at(self, is_wanted: Bool, now: Moment) -> Moment? {
+// Returns when `observe` will have something to act on, which is never before `now`.
+pub fn Progress.setback_at(self, now: Moment) -> Moment? {
   match @phase {
     :awaiting(deadline) => max(deadline, now)
     :ended(_) => now
-    :ready if is_wanted => now
-    :resting(until) if is_wanted => max(until, now)
     :ready | :resting(_) | :given_up(_) | :succeeded(_) => none
   }
 }
@@ -223,7 +230,13 @@ pub spec fn Progress.allows_attempt(self, policy: Policy, now: Moment) -> Bool {
       and end <= now
   }
 
-  @phase is :ready or (@phase is :resting(until) and until <= now)
+  @has_rested(policy, now)
+}
+
+// Whether it's between attempts, and any pause has ended or would end too far from now.
+pub spec fn Progress.has_rested(self, policy: Policy, now: Moment) -> Bool {
+  @phase is :ready
+    or (@phase is :resting(until) and (until <= now or until > now + policy.max_delay))
 }
 
 // Whether this is `before` with just one more attempt. Sending it costs nothing in itself, so only

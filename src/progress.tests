@@ -13,14 +13,14 @@ fn retrying() -> Progress<Int> {
 
 test "an attempt times out at its deadline, and is retried after a pause" {
   var progress = Progress<Int>.new()
-  expect progress.is_due(at(0)) and not progress.may_have_completed()
+  expect progress.is_due(two_attempts, at(0)) and not progress.may_have_completed()
   expect progress.send(two_attempts, at(0)) == at(10)
 
   progress.observe(two_attempts, at(10) - 1us)
   expect progress.phase == :awaiting(at(10))
 
   progress.observe(two_attempts, at(10))
-  expect not progress.is_due(at(11) - 1us) and progress.is_due(at(11))
+  expect not progress.is_due(two_attempts, at(11) - 1us) and progress.is_due(two_attempts, at(11))
   expect progress.may_have_completed()
 }
 

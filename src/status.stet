@@ -230,6 +230,7 @@ pub fn Run.wake_at(self, now: Moment) -> Moment? {
 
   if @has_drops_due() { return now }
 
+  // An attempt in flight is always seen through, but the next only counts if it's still wanted.
   var earliest: Moment? = none
   for at, current in @steps {
     invariant every i in 0..at {
@@ -240,8 +241,8 @@ pub fn Run.wake_at(self, now: Moment) -> Moment? {
       }
     }
 
-    earliest = earlier(earliest, current.forward.wake_at(is_wanted: false, now))
-    earliest = earlier(earliest, current.backward.wake_at(is_wanted: false, now))
+    earliest = earlier(earliest, current.forward.setback_at(now))
+    earliest = earlier(earliest, current.backward.setback_at(now))
   }
 
   turns = @turns()
@@ -253,8 +254,9 @@ pub fn Run.wake_at(self, now: Moment) -> Moment? {
       is_no_later(earliest, @due_at(seen.step, seen.direction, now))
     }
 
-    wanted = @steps[turn.step].progress(turn.direction)
-    earliest = earlier(earliest, wanted.wake_at(is_wanted: true, now))
+    wanted = @steps[turn.step]
+    policy = wanted.policy(turn.direction)
+    earliest = earlier(earliest, wanted.progress(turn.direction).next_attempt_at(policy, now))
   }
 
   earliest

@@ -14,6 +14,13 @@ fn Step.progress(self, direction: Direction) -> edit Progress<Result> {
   }
 }
 
+fn Step.policy(self, direction: Direction) -> Policy {
+  match (direction, @planned.undo) {
+    (:backward, :by(_, undo_policy)) => undo_policy
+    else => @planned.policy
+  }
+}
+
 fn Step.is_done(self) -> Bool { @forward.has_succeeded() and @backward.sent == 0 }
 
 // Whether the step may have left something that hasn't been compensated for.
@@ -58,12 +65,13 @@ fn Step.send<Action: Owned + Copy, Result: Owned + Copy>(
   direction: Direction,
   now: Moment,
 ) -> Command<Action, Result> {
-  (action, policy) = match (direction, @planned.undo) {
-    (:forward, _) => (@planned.action, @planned.policy)
-    (:backward, :by(undo, undo_policy)) => (undo, undo_policy)
+  action = match (direction, @planned.undo) {
+    (:forward, _) => @planned.action
+    (:backward, :by(undo, _)) => undo
     (:backward, _) => panic("only a step that has a compensation is ever ready to undo")
   }
 
+  policy = @policy(direction)
   deadline = @progress(direction).send(policy, now)
   ticket = Ticket { step: index, direction, attempt: @progress(direction).sent }
   Command { ticket, name: @planned.name, action, deadline, step_result: @forward.value() }

@@ -9,8 +9,12 @@ spec fn policy_of<Action: Owned, Result: Owned>(
   subject.planned.policy
 }
 
-spec fn has_rested<Result: Owned>(attempts: Progress<Result>, now: Moment) -> Bool {
-  attempts.phase is :ready or (attempts.phase is :resting(until) and until <= now)
+spec fn has_rested<Action: Owned, Result: Owned>(
+  subject: Step<Action, Result>,
+  direction: Direction,
+  now: Moment,
+) -> Bool {
+  attempts_of(subject, direction).has_rested(policy_of(subject, direction), now)
 }
 
 spec fn kept_time<Action: Owned, Result: Owned>(
@@ -42,7 +46,8 @@ pub spec fn Run.can_go_on(self) -> Bool {
 spec fn Run.due_at(self, index: Int, direction: Direction, now: Moment) -> Moment? {
   if not @is_under_way(index, direction) { return none }
   match attempts_of(@steps[index], direction).phase {
-    :awaiting(time) | :resting(time) if time > now => time
+    :awaiting(deadline) if deadline > now => deadline
+    :resting(until) if not has_rested(@steps[index], direction, now) => until
     else => now
   }
 }
@@ -83,7 +88,7 @@ spec fn Run.has_sent_all_due(self, now: Moment) -> Bool {
 
   every index in 0..@steps.size {
     every direction: Direction {
-      if @is_wanted(index, direction) { not has_rested(attempts_of(@steps[index], direction), now) }
+      if @is_wanted(index, direction) { not has_rested(@steps[index], direction, now) }
     }
   }
 }

@@ -223,7 +223,8 @@ fn History.due_at(self, step: Int, direction: Direction, now: Moment) -> Moment?
   policy = @policy(step, direction)
   var pause = policy.first_delay
   for _ in 1..@setback_count(step, direction) { pause = pause * 2 }
-  max(noticed + min(pause, policy.max_delay), now)
+  end = noticed + min(pause, policy.max_delay)
+  if end - now > policy.max_delay { now } else { max(end, now) }
 }
 
 // Returns the first time at which an attempt is due, one times out, or a setback has to be noticed.

@@ -99,6 +99,13 @@ fn World.advance(edit self) {
   @history.add_advance(@now, commands)
 }
 
+fn World.advance_with_a_fast_clock(edit self) {
+  error = if @rng.below(2) == 0 { 1h } else { 24h * 365 }
+  @now += error
+  @advance()
+  @now -= error
+}
+
 fn World.report(edit self, report: Report) {
   @run.report(report.ticket, report.outcome)
   @history.add_report(report)
@@ -158,7 +165,7 @@ fn World.say_none_worked(edit self) {
 }
 
 fn World.take_random_turn(edit self, has_skips: Bool) {
-  match @rng.below(if has_skips { 72 } else { 65 }) {
+  match @rng.below(if has_skips { 73 } else { 66 }) {
     0 => @abort()
     1 => @reissue()
     2 => @retry()
@@ -167,7 +174,8 @@ fn World.take_random_turn(edit self, has_skips: Bool) {
     10..=29 => @advance()
     30..=32 => @say_none_worked()
     63..=64 => @retry_some_step()
-    65..=71 => @skip_some_step()
+    65 => @advance_with_a_fast_clock()
+    66..=72 => @skip_some_step()
     else => @answer_some_command()
   }
 

@@ -1,5 +1,5 @@
 // A clock is ahead for one advance, and is then right again.
-import saga { Policy }
+import saga { Policy, sequence }
 import ./driver { Driver, at, step }
 
 const usual = Policy {}
@@ -29,4 +29,28 @@ test "a pause is only over if it would end more than the longest pause from now"
   expect driver.advance(3604) == ""
   expect driver.advance(5) == "" and driver.run.wake_at(at(5)) == at(3605)
   expect driver.advance(4) == "do flight" and driver.sent.last()?.ticket.attempt == 2
+}
+
+test "a compensation goes by the longest pause of its own policy" {
+  brief = Policy { max_delay: 10s }
+  (policy, undo_policy, sent) = each((usual, brief, "undo flight"), (brief, usual, ""))
+  var driver = failing_to_cancel(policy, undo_policy)
+  expect driver.advance(100) == "" and driver.advance(5) == sent
+}
+
+test "a pause that's over doesn't give an action its turn" {
+  var driver = Driver(sequence([step("flight"), step("hotel", usual)]))
+  driver.complete(["flight"])
+  driver.answer("do hotel", :failed)
+  expect driver.advance(year) == "" and driver.run.abort() == :accepted
+  expect driver.advance(5) == "undo flight" and driver.run.wake_at(at(5)) == at(15)
+}
+
+test "a deadline that the clock set stands, until a reissue ends the wait" {
+  var driver = Driver(step("flight", usual))
+  expect driver.advance(year) == "do flight"
+  expect driver.advance(5) == "" and driver.run.wake_at(at(5)) == at(year + 30)
+
+  driver.run.reissue()
+  expect driver.advance(5) == "do flight" and driver.run.wake_at(at(5)) == at(35)
 }
