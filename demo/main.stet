@@ -5,7 +5,7 @@
 // The run is kept in trip.json until it's over, so if you kill this and start it again, it carries
 // on.
 import io
-import json
+import json { Json }
 import queue { Queue }
 import saga { Command, Outcome, Plan, Policy, Run, Ticket }
 import tasks { Notify }
@@ -14,6 +14,11 @@ type Action = book(Text) | cancel(Text) | charge(card: Text) | send_itinerary
 
 // Each action's result is a reference from the service that carried it out.
 type Trip = Run<Action, Text>
+
+// Once `stet accept` has recorded this in saved/, a change to the actions or results that would
+// misread a saved trip doesn't build. If you copy this program, run that too, and commit saved/.
+type SavedTrip = distinct Trip
+SavedTrip is Json { is_saved = true }
 
 const trip_file: Path = "trip.json"
 
@@ -78,7 +83,7 @@ fn coordinate(edit trip: Trip, arrivals: Notify, start: fn(take Command<Action, 
     commands = trip.advance(Clock.now())
 
     // Save before sending, or a crash could forget a step that has to be compensated.
-    io.save(trip_file, json.encode(trip))
+    io.save(trip_file, json.encode(SavedTrip(copy trip)))
 
     // A command that can't be started times out, like any other that's lost.
     for command in commands { _ = start(command) }
@@ -103,7 +108,7 @@ fn load_or_start(hotel: Str, card: Str) -> Trip {
 
   // Whatever was in flight ended with the last process, and a stuck trip is worth another try.
   // Neither call sends a step that was skipped.
-  var trip = json.decode<Trip>(saved)
+  var trip = json.decode_saved<SavedTrip>(saved).value
   trip.reissue()
   trip.retry()
   trip

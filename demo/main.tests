@@ -74,7 +74,7 @@ fn paying_trip() -> Trip {
 }
 
 fn expect_to_be_canceled(trip: Trip) {
-  write_file("trip.json", json.encode(trip))
+  write_file("trip.json", json.encode(SavedTrip(trip)))
   ran = run_command("")
   expect ran.exit_code == 0 and read_file("trip.json") is none
   expect ran.stdout.lines() == [
@@ -96,5 +96,23 @@ test "it also cancels a trip that a plain refusal has left stuck" with scenarios
     for command in trip.advance(Clock.now()) { trip.report(command.ticket, :refused) }
     expect trip.advance(Clock.now()).is_empty() and trip.status() is :stuck(_)
     expect_to_be_canceled(trip)
+  })
+}
+
+// The demo wrote this before it had SavedTrip, and was killed while the hotel was in flight.
+const old_trip: [u8] = embed "old_trip.json"
+
+test "a trip that an earlier demo saved carries on" with scenarios {
+  scenarios.run(main, autostart: false, () => {
+    write_file("trip.json", old_trip)
+    ran = run_command("")
+    expect ran.exit_code == 0 and read_file("trip.json") is none
+    expect ran.stdout.lines() == [
+      `book("hotel"): succeeded with hotel-42`,
+      `charge("declined"): none worked`,
+      `cancel("hotel"): succeeded with refund for hotel-42`,
+      `cancel("flight"): succeeded with refund for flight-42`,
+      "The trip is aborted.",
+    ]
   })
 }
