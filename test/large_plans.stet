@@ -1,5 +1,5 @@
 // Takes large plans forward to their last step and all the way back, one outcome at a time, and
-// through thousands of drops and skips.
+// through thousands of drops, skips and retries.
 import json
 import saga { Command, Plan, Policy, Run }
 
@@ -89,6 +89,29 @@ fn skip_everything() {
   Console.print("skipped: {Clock.monotonic() - started}")
 }
 
+// Past a point of no return, every step is skipped, and is then retried by its name.
+fn retry_everything() {
+  started = Clock.monotonic()
+  plan = saga.sequence([saga.point_of_no_return("first", step_count), saga.parallel(all_steps())])
+  var run = Run<Int, Int>.new(plan)
+  for command in run.advance(Moment.epoch()) { run.report(command.ticket, :succeeded(0)) }
+  names = run.advance(Moment.epoch()).map(command => command.name)
+
+  // Steps that aren't in flight take the longest to skip.
+  run.reissue()
+  for name in names { _ = run.skip(name) }
+  _ = run.advance(Moment.epoch())
+
+  var retried = 0
+  for name in names {
+    if run.retry_step(name) { retried += 1 }
+    for command in run.advance(Moment.epoch()) { run.report(command.ticket, :succeeded(0)) }
+  }
+
+  if run.status() != :completed or retried != step_count { fail WrongEnding { shape: "retried" } }
+  Console.print("retried: {Clock.monotonic() - started}")
+}
+
 fn main() {
   there_and_back("sequence", saga.sequence(all_steps()))
   there_and_back("parallel", saga.parallel(all_steps()))
@@ -98,4 +121,5 @@ fn main() {
   drop_everything("nested first", nested_choices(is_first: true))
   drop_everything("nested last", nested_choices(is_first: false))
   skip_everything()
+  retry_everything()
 }
