@@ -40,7 +40,7 @@ None.
 - A completed run can't be aborted, and an empty plan is completed from the start.
 - A completed run that a late success has reopened can be aborted like any other that's running.
 - A step can be skipped once its action has gone out, until it succeeds or is given up on. If it's in a dropped alternative, or the run is going backward or has halted, its action also has to be in flight or to have been skipped since the last `advance`. A step that's only held up for now, as by a point of no return in doubt, can be skipped.
-- After a skip, the next `advance` gives up on it with the setback `:skipped`, and the run moves on as it does after a refusal.
+- The next `advance` gives up on a skipped step with the setback `:skipped`, and the run moves on as it does after a refusal.
 - A skip rules out no attempt. So a skipped step that may have completed is compensated, and a skipped point of no return that's in doubt holds up its fallback and any turning back.
 - Until that `advance`, skipping the step again says yes and changes nothing, and neither `retry` nor `retry_step` calls the skip off. The setback is `:skipped` even if a failure or a refusal is reported just before or after. A success that's heard by then still counts, and the step isn't given up on.
 - A skip never touches a compensation, even that of the step that's skipped, which `retry` treats like any other.
