@@ -1,10 +1,5 @@
-import json
-import saga {
-  AbortAnswer, Blocker, Policy, Run, Status, Stuck, choice, optional, parallel, sequence,
-}
-import ./driver { Driver, at, no_return, step, twice }
-
-const usual = Policy {}
+import saga { AbortAnswer, Blocker, Status, Stuck, choice, optional, parallel, sequence }
+import ./driver { Driver, at, no_return, step, twice, usual }
 
 // The flight has succeeded, and the Ritz has gone out.
 fn trip() -> Driver {
@@ -117,7 +112,7 @@ test "nested choices unwind past a point of no return, while the branch beside t
   expect driver.after("do small", :refused) == "undo net"
   expect driver.after("do db", :succeeded(0)) == "do cache"
 
-  driver.run = json.decode<Run<Text, Int>>(json.encode(driver.run))
+  driver.save_and_load()
   expect driver.after("undo net", :succeeded(0)) == "do west"
   driver.complete(["west", "cache"])
   expect driver.run.status() == :completed and driver.drops() == "big (refused), small (refused)"

@@ -1,8 +1,6 @@
 // Alternatives that hold a point of no return, or lie beside one.
-import saga { Blocker, Outcome, Policy, Stuck, choice, optional, parallel, sequence }
-import ./driver { Driver, at, no_return, step, twice }
-
-const usual = Policy {}
+import saga { Blocker, Outcome, Stuck, choice, optional, parallel, sequence }
+import ./driver { Driver, at, no_return, step, twice, usual }
 
 // Visa's first attempt has timed out, and its second has been refused.
 fn unsure_of_visa() -> Driver {

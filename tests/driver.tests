@@ -1,6 +1,8 @@
 // Drives a run by the names of its actions, so that a test reads as a story.
+import json
 import saga { Command, Outcome, Plan, Policy, Run, Stuck, Ticket }
 
+pub const usual = Policy {}
 pub const once = Policy { timeout: 10s, attempts: 1 }
 pub const twice = Policy { timeout: 10s, attempts: 2, first_delay: 1s }
 
@@ -60,6 +62,8 @@ pub fn Driver.complete(edit self, names: [Str]) {
     _ = @advance(0)
   }
 }
+
+pub fn Driver.save_and_load(edit self) { @run = json.decode<Run<Text, Int>>(json.encode(@run)) }
 
 pub fn Driver.stuck(self) -> Stuck? {
   if @run.status() is :stuck(stuck) { stuck } else { none }

@@ -1,8 +1,5 @@
-import json
-import saga { Blocker, Outcome, Policy, Run, Stuck, Ticket, UnknownTicket, parallel, sequence }
-import ./driver { Driver, at, no_return, step }
-
-const usual = Policy {}
+import saga { Blocker, Outcome, Stuck, Ticket, UnknownTicket, parallel, sequence }
+import ./driver { Driver, at, no_return, step, usual }
 
 fn trip() -> Driver {
   Driver(sequence([step("flight", usual), step("hotel", usual), no_return("payment", usual)]))
@@ -18,7 +15,7 @@ fn paying() -> Driver {
 // That attempt was lost in a restart, and the second has gone out.
 fn paying_again() -> Driver {
   var driver = paying()
-  driver.run = json.decode<Run<Text, Int>>(json.encode(driver.run))
+  driver.save_and_load()
   driver.run.reissue()
   expect driver.advance(0) == "do payment"
   driver

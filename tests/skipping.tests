@@ -1,8 +1,5 @@
-import json
-import saga { Blocker, Outcome, Policy, Run, Stuck, choice, optional, parallel, sequence }
-import ./driver { Driver, at, no_return, step }
-
-const usual = Policy {}
+import saga { Blocker, Outcome, Stuck, choice, optional, parallel, sequence }
+import ./driver { Driver, at, no_return, step, usual }
 
 // The flight has succeeded, and the Ritz has gone out.
 fn trip() -> Driver {
@@ -60,7 +57,7 @@ test "a step that has succeeded, hasn't gone out or isn't in the plan can't be s
 test "a skip outlasts a restart, and a step that's given up on can't be skipped" {
   var driver = trip()
   expect driver.after("do ritz", :failed) == "" and driver.run.skip("ritz")
-  driver.run = json.decode<Run<Text, Int>>(json.encode(driver.run))
+  driver.save_and_load()
   driver.run.reissue()
   expect driver.advance(0) == "do inn" and not driver.run.skip("ritz")
 }
@@ -248,7 +245,7 @@ test "a restart that reissues and retries doesn't charge a skipped card" {
   var driver = Driver(choice([no_return("visa", usual), no_return("amex", usual)]))
   expect driver.advance(0) == "do visa" and driver.after_skipping("visa") == ""
 
-  driver.run = json.decode<Run<Text, Int>>(json.encode(driver.run))
+  driver.save_and_load()
   driver.run.reissue()
   driver.run.retry()
   expect driver.advance(0) == ""

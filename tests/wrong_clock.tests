@@ -1,8 +1,7 @@
 // A clock is ahead for one advance, and is then right again.
 import saga { Policy, sequence }
-import ./driver { Driver, at, step }
+import ./driver { Driver, at, step, usual }
 
-const usual = Policy {}
 const year: u32 = 365 * 24 * 3600
 
 // The flight's outcome is unknown, the run is aborted, and the first compensation has failed.
