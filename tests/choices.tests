@@ -1,22 +1,9 @@
 import saga { AbortAnswer, Blocker, Status, Stuck, choice, optional, parallel, sequence }
 import ./driver { Driver, at, no_return, step, twice, usual }
-
-// The flight has succeeded, and the Ritz has gone out.
-fn trip() -> Driver {
-  ritz = sequence([step("ritz", usual), step("shuttle", usual)])
-  var driver = Driver(sequence([
-    step("flight", usual),
-    choice([ritz, step("inn", usual)]),
-    no_return("payment", usual),
-    optional(saga.step_without_undo("email", Text("do email"))),
-  ]))
-
-  expect driver.advance(0) == "do flight" and driver.after("do flight", :succeeded(1)) == "do ritz"
-  driver
-}
+import ./trips { trip_with_shuttle }
 
 test "a dropped alternative is unwound before the next starts, and an optional step may fail" {
-  var driver = trip()
+  var driver = trip_with_shuttle()
   expect driver.after("do ritz", :succeeded(2)) == "do shuttle"
   expect driver.after("do shuttle", :refused) == "undo ritz" and driver.run.status() == :running
   expect driver.sent.last()?.step_result == 2
@@ -31,7 +18,7 @@ test "a dropped alternative is unwound before the next starts, and an optional s
 }
 
 test "giving up on the last alternative aborts the run" {
-  var driver = trip()
+  var driver = trip_with_shuttle()
   expect driver.after("do ritz", :refused) == "do inn"
   expect driver.after("do inn", :refused) == "undo flight" and driver.run.status() == :compensating
   expect driver.after("undo flight", :succeeded(0)) == "" and driver.run.status() == :aborted
@@ -40,7 +27,7 @@ test "giving up on the last alternative aborts the run" {
 }
 
 test "a dropped alternative isn't taken up again, and its compensation can be a blocker" {
-  var driver = trip()
+  var driver = trip_with_shuttle()
   wakes: List<(u16, Str)> = [
     (30, ""),
     (31, "do ritz"),
@@ -69,7 +56,7 @@ test "a dropped alternative isn't taken up again, and its compensation can be a 
 }
 
 test "a late success in a dropped alternative reopens a completed run" {
-  var driver = trip()
+  var driver = trip_with_shuttle()
   expect driver.after("do ritz", :refused) == "do inn"
   driver.complete(["inn", "payment", "email"])
   expect driver.run.status() == :completed
@@ -92,7 +79,7 @@ test "a completed run that has been reopened can be aborted like any other that'
 }
 
 test "a run that turns back starts no other alternative" {
-  var driver = trip()
+  var driver = trip_with_shuttle()
   driver.complete(["ritz"])
   expect driver.after("do shuttle", :refused) == "undo ritz"
   expect driver.run.abort() == :accepted and driver.advance(0) == ""

@@ -2,20 +2,20 @@ import saga { Outcome, Stuck, parallel, sequence }
 import ./driver { Driver, no_return, step, twice }
 
 // "book" has succeeded, and the first of two attempts at "pay" is in flight.
-fn paying() -> Driver {
+fn at_the_point_of_no_return() -> Driver {
   var driver = Driver(sequence([step("book"), no_return("pay", twice), step("mail")]))
   driver.complete(["book"])
   driver
 }
 
 test "a point of no return that's refused hasn't been passed" {
-  var driver = paying()
+  var driver = at_the_point_of_no_return()
   driver.answer("do pay", :refused)
   expect driver.advance(1) == "undo book"
 }
 
 test "after a point of no return, a failure leaves the run stuck and undoes nothing" {
-  var driver = paying()
+  var driver = at_the_point_of_no_return()
   driver.succeed("do pay")
   expect driver.run.abort() == :too_late and driver.advance(1) == "do mail"
 
@@ -27,7 +27,7 @@ test "after a point of no return, a failure leaves the run stuck and undoes noth
 }
 
 test "an abort during a point of no return depends on its outcome" {
-  var driver = paying()
+  var driver = at_the_point_of_no_return()
   expect driver.run.abort() == :undecided and driver.advance(1) == ""
 
   (outcome, next) =
@@ -38,7 +38,7 @@ test "an abort during a point of no return depends on its outcome" {
 }
 
 test "a point of no return that timed out stays in doubt until that attempt is heard from" {
-  var driver = paying()
+  var driver = at_the_point_of_no_return()
   expect driver.advance(10) == "" and driver.advance(11) == "do pay"
   driver.answer("do pay", :refused)
   expect driver.advance(12) == ""
@@ -101,7 +101,7 @@ test "an undecided abort outlasts a restart" {
 }
 
 test "past a point of no return, an abort is too late even if the run already had a cause" {
-  var driver = paying()
+  var driver = at_the_point_of_no_return()
   expect driver.run.abort() == :undecided and driver.run.abort() == :undecided
   driver.succeed("do pay")
   expect driver.run.abort() == :too_late and driver.advance(1) == "do mail"

@@ -1,13 +1,10 @@
 import saga { Blocker, Outcome, Stuck, Ticket, UnknownTicket, parallel, sequence }
 import ./driver { Driver, at, no_return, step, usual }
-
-fn trip() -> Driver {
-  Driver(sequence([step("flight", usual), step("hotel", usual), no_return("payment", usual)]))
-}
+import ./trips { plain_trip }
 
 // Both bookings have succeeded, and the payment's first attempt has gone out.
 fn paying() -> Driver {
-  var driver = trip()
+  var driver = plain_trip()
   driver.complete(["flight", "hotel"])
   driver
 }
@@ -47,7 +44,7 @@ test "a plain refusal leaves the lost attempt in doubt, until none is said to ha
 }
 
 test "a step that timed out isn't compensated if none of its attempts worked" {
-  var driver = trip()
+  var driver = plain_trip()
   driver.complete(["flight"])
   expect driver.advance(30) == "" and driver.advance(31) == "do hotel"
   driver.answer("do hotel", :none_worked)
@@ -72,7 +69,7 @@ test "a later attempt is still waited for, and stays in doubt" {
 }
 
 test "it settles a compensation's attempts, and hearing it again after a retry changes nothing" {
-  var driver = trip()
+  var driver = plain_trip()
   expect driver.advance(0) == "do flight"
   driver.succeed("do flight")
   expect driver.run.abort() == :accepted and driver.advance(0) == "undo flight"

@@ -1,21 +1,14 @@
 import saga { Blocker, Outcome, Stuck, choice, optional, parallel, sequence }
 import ./driver { Driver, at, no_return, step, usual }
+import ./trips { trip_with_car, trip_with_fallback }
 
-// The flight has succeeded, and the Ritz has gone out.
-fn trip() -> Driver {
-  var driver = Driver(sequence([
-    step("flight", usual),
-    choice([step("ritz", usual), step("inn", usual)]),
-    no_return("payment", usual),
-    optional(saga.step_without_undo("email", Text("do email"))),
-  ]))
-
-  expect driver.advance(0) == "do flight" and driver.after("do flight", :succeeded(0)) == "do ritz"
-  driver
+fn expect_no_skip(edit driver: Driver, name: Str) {
+  before = copy driver.run
+  expect not driver.run.skip(name) and driver.run == before
 }
 
 test "skipping a step that's between attempts starts the next alternative at once" {
-  var driver = trip()
+  var driver = trip_with_fallback()
   expect driver.after("do ritz", :failed) == "" and driver.run.wake_at(at(0)) == at(1)
   expect driver.after_skipping("ritz") == "do inn"
   expect driver.after("do inn", :succeeded(0)) == "do payment"
@@ -26,7 +19,7 @@ test "skipping a step that's between attempts starts the next alternative at onc
 }
 
 test "skipping the last alternative aborts the run" {
-  var driver = trip()
+  var driver = trip_with_fallback()
   expect driver.after("do ritz", :refused) == "do inn" and driver.after("do inn", :failed) == ""
   expect driver.after_skipping("inn") == "undo flight"
   expect driver.after("undo flight", :succeeded(0)) == "" and driver.run.status() == :aborted
@@ -35,7 +28,7 @@ test "skipping the last alternative aborts the run" {
 }
 
 test "a run doesn't wait for an optional step that's skipped in flight" {
-  var driver = trip()
+  var driver = trip_with_fallback()
   expect driver.after("do ritz", :succeeded(0)) == "do payment"
   expect driver.after("do payment", :succeeded(0)) == "do email"
   expect driver.after_skipping("email") == ""
@@ -44,7 +37,7 @@ test "a run doesn't wait for an optional step that's skipped in flight" {
 }
 
 test "a step that has succeeded, hasn't gone out or isn't in the plan can't be skipped" {
-  var driver = trip()
+  var driver = trip_with_fallback()
   before = copy driver.run
   for name in ["flight", "inn", "taxi"] {
     expect not driver.run.skip(name) and driver.run == before
@@ -55,7 +48,7 @@ test "a step that has succeeded, hasn't gone out or isn't in the plan can't be s
 }
 
 test "a skip outlasts a restart, and a step that's given up on can't be skipped" {
-  var driver = trip()
+  var driver = trip_with_fallback()
   expect driver.after("do ritz", :failed) == "" and driver.run.skip("ritz")
   driver.save_and_load()
   driver.run.reissue()
@@ -63,7 +56,7 @@ test "a skip outlasts a restart, and a step that's given up on can't be skipped"
 }
 
 test "a compensation can't be skipped" {
-  var driver = trip()
+  var driver = trip_with_fallback()
   expect driver.after("do ritz", :refused) == "do inn"
   expect driver.after("do inn", :refused) == "undo flight"
   expect driver.after("undo flight", :failed) == ""
@@ -89,7 +82,7 @@ test "past a point of no return, a skipped step is a blocker that can be retried
 }
 
 test "a step that's skipped in flight is compensated before the next alternative starts" {
-  var driver = trip()
+  var driver = trip_with_fallback()
   expect driver.after_skipping("ritz") == "undo ritz"
   expect driver.after("do ritz", :succeeded(0)) == ""
   expect driver.after("undo ritz", :succeeded(0)) == "do inn"
@@ -106,7 +99,7 @@ test "a step can be skipped while it's waiting to be reissued or retried" {
 }
 
 test "nothing but a success calls off a skip before the next advance" {
-  var driver = trip()
+  var driver = trip_with_fallback()
   outcome = each(Outcome<Int>.failed, :refused, :none_worked)
   if each(false, true) { driver.answer("do ritz", outcome) }
   expect driver.run.skip("ritz")
@@ -120,7 +113,7 @@ test "nothing but a success calls off a skip before the next advance" {
 }
 
 test "a success that's heard before the next advance keeps the skipped step" {
-  var driver = trip()
+  var driver = trip_with_fallback()
   expect driver.run.skip("ritz") and driver.after("do ritz", :succeeded(2)) == "do payment"
   expect driver.drops() == "" and driver.run.result_of("ritz") == 2
 }
@@ -139,14 +132,14 @@ test "a skipped point of no return holds up its fallback while it's in doubt" {
 }
 
 test "nothing is undone while a skipped point of no return is in doubt" {
-  var driver = trip()
+  var driver = trip_with_fallback()
   expect driver.after("do ritz", :succeeded(0)) == "do payment"
   expect driver.after_skipping("payment") == "" and driver.stuck()?.course == :undecided
   expect driver.after("do payment", :none_worked) == "undo ritz"
 }
 
 test "a skip ends an aborted run's wait for a step in flight" {
-  var driver = trip()
+  var driver = trip_with_fallback()
   expect driver.run.abort() == :accepted and driver.advance(0) == ""
   expect driver.after_skipping("ritz") == "undo ritz" and driver.run.cause == :requested
 }
@@ -170,20 +163,6 @@ test "a step that a drop left between attempts can't be skipped, and so drops no
   expect_no_skip(edit driver, "b")
   expect driver.advance(0) == "" and driver.run.status() == :completed
   expect driver.run.cause is none and driver.drops() == "a (refused)"
-}
-
-// The flight has succeeded, and the Ritz and its car have gone out.
-fn trip_with_car() -> Driver {
-  stay = parallel([step("ritz", usual), step("car", usual)])
-  var driver = Driver(sequence([step("flight", usual), choice([stay, step("inn", usual)])]))
-  expect driver.advance(0) == "do flight"
-  expect driver.after("do flight", :succeeded(0)) == "do ritz, do car"
-  driver
-}
-
-fn expect_no_skip(edit driver: Driver, name: Str) {
-  before = copy driver.run
-  expect not driver.run.skip(name) and driver.run == before
 }
 
 test "a skip doesn't let a completed run be aborted" {
@@ -275,7 +254,7 @@ test "a plain retry passes over a skipped blocker, which has to be retried by na
 }
 
 test "a skipped step's compensation is retried like any other" {
-  var driver = trip()
+  var driver = trip_with_fallback()
   expect driver.after_skipping("ritz") == "undo ritz" and driver.after("undo ritz", :refused) == ""
   if each(false, true) { driver.run.retry() } else { expect driver.run.retry_step("ritz") }
   expect driver.advance(0) == "undo ritz" and driver.after("undo ritz", :succeeded(0)) == "do inn"
