@@ -46,4 +46,4 @@ None.
 - A skip never touches a compensation, even that of the step that's skipped, which `retry` treats like any other.
 - An attempt times out at its deadline exactly, and the pause before a retry counts from the `advance` that notices. A clock that goes back delays them, but a pause is over if it would end more than its own policy's `max_delay` after the time given. That's judged afresh for each time given, so a pause that was over while it wasn't its action's turn is waited out if it's within `max_delay` by then.
 - Sending each outcome to the right run, and keeping a saved run whole, are up to the caller. A run takes another run's outcome as its own if the ticket's numbers match, and one that has lost its `cause` field before any compensation forgets a requested abort.
-- Saved runs and tickets have to stay readable, as JSON and as bytes. tests/saved_run.json, tests/saved_runs/ and demo/old_trip.json are from the versions that first wrote them, and are never rewritten.
+- Saved runs and tickets have to stay readable, as JSON and as bytes. tests/saved_runs/ and demo/old_trip.json are from the versions that first wrote them, and are never rewritten.

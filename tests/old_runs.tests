@@ -1,21 +1,21 @@
 // Users keep runs and tickets in their databases, so later versions have to go on reading them.
 //
-// The files in saved_runs/ were written from the runs below: those with choices or skips by the
-// version that added them, and the rest by the first. Between them they have every phase, setback,
-// cause, kind of step and fate of an alternative that can be saved. Never rewrite one: if there's
-// something new to save, add another.
+// The files in saved_runs/, apart from undecided.json, were written from the runs below: those with
+// choices or skips by the version that added them, and the rest by the first. Between them they
+// have every phase, setback, cause, kind of step and fate of an alternative that can be saved.
+// Never rewrite one: if there's something new to save, add another.
 import bytes
 import codec
 import json
 import saga {
   Direction, Outcome, Policy, Run, Setback, Ticket, choice, optional, parallel, sequence,
 }
-import ./driver { Driver, no_return, step, twice }
+import ./driver { Driver, at, no_return, step, twice }
 
 const saved_runs = embed "saved_runs/"
 
 // Each of these names a step, and says where `reach_every_phase` leaves it.
-const fates: List<Text> = [
+const step_names: List<Text> = [
   "failed",
   "refused",
   "unknown",
@@ -30,15 +30,15 @@ const fates: List<Text> = [
 
 const patient = Policy { timeout: 90s, attempts: 4, first_delay: 1.5s, max_delay: 5s }
 
-fn policy_for(fate: Str) -> Policy {
-  match fate {
+fn policy_for(name: Str) -> Policy {
+  match name {
     "failed" | "unknown" | "timed out" => driver.once
     "resting" => twice
     else => patient
   }
 }
 
-// `verb` is "do" or "undo", and that action has just been sent for each of the fates.
+// `verb` is "do" or "undo", and that action has just been sent for each of those steps.
 fn reach_every_phase(edit driver: Driver, verb: Str) {
   outcomes = [Outcome<Int>.failed, :refused, :unknown]
   for outcome in outcomes { driver.answer("{verb} {outcome}", outcome) }
@@ -54,7 +54,7 @@ fn unstarted() -> Run<Text, Int> {
 }
 
 fn going_forward() -> Run<Text, Int> {
-  steps = parallel(fates.map(fate => step(fate, policy_for(fate))))
+  steps = parallel(step_names.map(name => step(name, policy_for(name))))
   var driver = Driver(sequence([no_return("pay"), steps, step("ready")]))
   driver.complete(["pay"])
   reach_every_phase(edit driver, "do")
@@ -62,10 +62,10 @@ fn going_forward() -> Run<Text, Int> {
 }
 
 fn going_backward() -> Run<Text, Int> {
-  steps = parallel(fates.map(fate => step(fate, policy_for(fate))))
+  steps = parallel(step_names.map(name => step(name, policy_for(name))))
   var driver = Driver(sequence([step("ready"), steps]))
   driver.complete(["ready"])
-  for fate in fates { driver.answer("do {fate}", :unknown) }
+  for name in step_names { driver.answer("do {name}", :unknown) }
   _ = driver.run.abort()
   _ = driver.advance(0)
   reach_every_phase(edit driver, "undo")
@@ -123,6 +123,22 @@ test "so does one that was saved with choices or skips" {
 
 test "a run without choices is still written as the first version wrote it" {
   expect json.encode(going_backward()).bytes == saved("backward.json").replace("\n", "")
+}
+
+test "a saved run carries on from where it was" {
+  var driver = Driver { run: json.decode<Run<Text, Int>>(saved("undecided.json")) }
+  expect driver.run.cause == :requested and driver.run.wake_at(at(0)) == at(10)
+
+  driver.run.report(Ticket { step: 2, direction: :forward, attempt: 1 }, :refused)
+  expect driver.advance(9) == "" and driver.advance(10) == "undo b"
+  driver.succeed("undo b")
+  expect driver.advance(11) == "undo a" and driver.sent[1].step_result == 7
+}
+
+test "a saved run that has lost track of an attempt is rejected" {
+  damage = each("", `"in_doubt": [], `, `"in_doubt": [1, 2], `)
+  damaged = saved("undecided.json").replace(`"in_doubt": [1], `, damage)
+  expect json.decode<Run<Text, Int>>(damaged) fails json.Error { .. }
 }
 
 test "a ticket that the first version saved reads as the same ticket" {

@@ -1,7 +1,8 @@
+// Runs that this version saves and loads. Those that earlier ones saved are in old_runs.tests.
 import bytes { Bytes }
 import json { Json }
 import saga { Policy, Run, Ticket, optional, parallel }
-import ./driver { Driver, at, step }
+import ./driver { Driver, step }
 
 // A user's own types need no lines of their own.
 type Action = start(size: Int) | stop
@@ -35,19 +36,6 @@ test "a run reads back with the shortest and longest waits, at either end of tim
   expect bytes.try_decode<Run<Int, Int>>(bytes.encode(run)) == run
 }
 
-// Users keep these in their databases, so later versions have to go on reading this one.
-const saved_run: [u8] = embed "saved_run.json"
-
-test "a saved run carries on from where it was" {
-  var driver = Driver { run: json.decode<Run<Text, Int>>(saved_run) }
-  expect driver.run.cause == :requested and driver.run.wake_at(at(0)) == at(10)
-
-  driver.run.report(Ticket { step: 2, direction: :forward, attempt: 1 }, :refused)
-  expect driver.advance(9) == "" and driver.advance(10) == "undo b"
-  driver.succeed("undo b")
-  expect driver.advance(11) == "undo a" and driver.sent[1].step_result == 7
-}
-
 test "a saved run that has given up on a step, but lost its cause, is rejected" {
   var driver = Driver(step("a"))
   _ = driver.advance(0)
@@ -55,12 +43,6 @@ test "a saved run that has given up on a step, but lost its cause, is rejected" 
   _ = driver.advance(1)
 
   damaged = json.encode(driver.run).replace(`,"cause":{"gave_up":["a","refused"]}`, "")
-  expect json.decode<Run<Text, Int>>(damaged) fails json.Error { .. }
-}
-
-test "a saved run that has lost track of an attempt is rejected" {
-  damage = each("", `"in_doubt": [], `, `"in_doubt": [1, 2], `)
-  damaged = saved_run.replace(`"in_doubt": [1], `, damage)
   expect json.decode<Run<Text, Int>>(damaged) fails json.Error { .. }
 }
 
