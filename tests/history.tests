@@ -29,7 +29,7 @@ pub data History {
   commands: List<Command<Text, Int>> = [],
   reports: List<Report> = [],
   endings: Map<Ticket, Ending> = Map(),
-  // The attempts that no longer count against their policy, because of a `retry`.
+  // The attempts that no longer count against their policy, because it was started over.
   forgiven: Set<Ticket> = Set(),
   // The steps that have been skipped, and whose actions haven't been retried since.
   skipped: Set<Int> = Set(),
@@ -301,7 +301,7 @@ pub fn History.add_reissue(edit self) {
 pub fn History.add_retry(edit self) {
   for step in @wanted() {
     is_passed_over = @direction(step) is :forward and @skipped.has(step)
-    if not is_passed_over { @add_retry_of(step, @can_retry(step)) }
+    if @can_retry(step) and not is_passed_over { @start_over(step) }
   }
 }
 
@@ -312,8 +312,10 @@ pub fn History.can_retry(self, step: Int) -> Bool {
 // Checks the answer to a retry of one step, and notes it if it was taken.
 pub fn History.add_retry_of(edit self, step: Int, was_taken: Bool) {
   expect was_taken == @can_retry(step)
-  if not was_taken { return }
+  if was_taken { @start_over(step) }
+}
 
+fn History.start_over(edit self, step: Int) {
   direction = @direction(step)
   @forgiven.extend(@sent(step, direction))
   if direction is :forward { @skipped.retain(other => other != step) }

@@ -164,19 +164,41 @@ fn World.say_none_worked(edit self) {
   @report(Report { ticket, outcome: :none_worked })
 }
 
+// An event's chance is its share of the weights. Most are advances and answers, so that a run gets
+// somewhere before it's disturbed.
+table Event   | weight: Int {
+  abort       | 1
+  reissue     | 1
+  retry       | 1
+  clock_back  | 1
+  wait        | 6
+  advance     | 20
+  none_worked | 3
+  answer      | 30
+  retry_step  | 2
+  fast_clock  | 1
+  skip        | 7
+}
+
+fn random_event(edit rng: Rng, has_skips: Bool) -> Event {
+  events = Event.all.filter(event => has_skips or event is not :skip)
+  lots = events.flat_map(event => List.filled(event.weight, event))
+  lots[rng.below(lots.size)]
+}
+
 fn World.take_random_turn(edit self, has_skips: Bool) {
-  match @rng.below(if has_skips { 73 } else { 66 }) {
-    0 => @abort()
-    1 => @reissue()
-    2 => @retry()
-    3 => @now -= 3s
-    4..=9 => @now += 1s * @rng.below(7)
-    10..=29 => @advance()
-    30..=32 => @say_none_worked()
-    63..=64 => @retry_some_step()
-    65 => @advance_with_a_fast_clock()
-    66..=72 => @skip_some_step()
-    else => @answer_some_command()
+  match random_event(edit @rng, has_skips) {
+    :abort => @abort()
+    :reissue => @reissue()
+    :retry => @retry()
+    :clock_back => @now -= 3s
+    :wait => @now += 1s * @rng.below(7)
+    :advance => @advance()
+    :none_worked => @say_none_worked()
+    :answer => @answer_some_command()
+    :retry_step => @retry_some_step()
+    :fast_clock => @advance_with_a_fast_clock()
+    :skip => @skip_some_step()
   }
 
   @check()
