@@ -1,5 +1,5 @@
 import saga { Blocker, Outcome, Policy, Stuck, parallel, sequence }
-import ./driver { Driver, at, once, step, twice }
+import ./driver { Driver, at, once, step, twice, usual }
 
 test "a refusal undoes the steps before it, latest first" {
   var driver = Driver(sequence([step("a"), step("b"), step("c"), step("d")]))
@@ -150,4 +150,16 @@ test "every stuck branch is reported, in the plan's order" {
   _ = driver.advance(0)
   expect driver.advance(10) == "undo b, undo a" and driver.advance(20) == ""
   expect driver.stuck() is some(stuck) and stuck.blockers.map(blocker => blocker.name) == ["a", "b"]
+}
+
+test "an aborted run keeps a compensated result, and a late success reopens it for just that step" {
+  var driver = Driver(sequence([step("flight", usual), step("hotel", usual)]))
+  expect driver.advance(0) == "do flight" and driver.after("do flight", :succeeded(1)) == "do hotel"
+  expect driver.after("do hotel", :refused) == "undo flight"
+  expect driver.after("undo flight", :succeeded(0)) == "" and driver.run.status() == :aborted
+  expect driver.run.result_of("flight") == 1
+
+  expect driver.after("do hotel", :succeeded(2)) == "undo hotel"
+  expect driver.run.status() == :compensating and driver.sent.last()?.step_result == 2
+  expect driver.after("undo hotel", :succeeded(0)) == "" and driver.run.status() == :aborted
 }

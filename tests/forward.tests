@@ -1,5 +1,5 @@
-import saga { DuplicateName, Ticket, UnknownTicket, parallel, sequence }
-import ./driver { Driver, at, step, twice }
+import saga { DuplicateName, Ticket, UnknownTicket, choice, parallel, sequence }
+import ./driver { Driver, at, step, twice, usual }
 
 test "each step starts as soon as those that it follows have succeeded" {
   branches = parallel([sequence([step("b"), step("c")]), step("d")])
@@ -54,6 +54,11 @@ test "two steps can't share a name" {
   expect Driver(sequence([step("a"), parallel([step("b"), step("a")])])) fails DuplicateName {
     name: "a",
   }
+}
+
+test "nor can two steps that would never be tried" {
+  plan = choice([sequence<Text>([]), step("inn", usual), step("inn", usual)])
+  expect Driver(plan) fails DuplicateName { name: "inn" }
 }
 
 test "an outcome for a command that was never sent is rejected" {

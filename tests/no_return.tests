@@ -1,5 +1,5 @@
 import saga { Outcome, Stuck, parallel, sequence }
-import ./driver { Driver, no_return, step, twice }
+import ./driver { Driver, no_return, step, twice, usual }
 
 // "book" has succeeded, and the first of two attempts at "pay" is in flight.
 fn at_the_point_of_no_return() -> Driver {
@@ -119,4 +119,25 @@ test "a run halts if a point of no return succeeds after compensation has begun"
   expect "{driver.run.status()}".starts_with("stuck on contradictory outcomes; ")
   expect driver.stuck()
     == Stuck { course: :halted, blockers: [], to_do: ["b", "mail"], to_undo: ["a", "pay"] }
+}
+
+test "a halted run can't be retried or aborted, even if its only compensation was refused" {
+  var driver = Driver(sequence([step("flight", usual), no_return("payment", usual)]))
+  driver.complete(["flight"])
+  expect driver.after("do payment", :refused) == "undo flight"
+  expect driver.after("undo flight", :refused) == ""
+  expect driver.after("do payment", :succeeded(0)) == ""
+  halted = Stuck {
+    course: :halted,
+    blockers: [],
+    to_do: ["flight"],
+    to_undo: ["flight", "payment"],
+  }
+
+  expect driver.stuck() == halted
+
+  driver.run.retry()
+  expect driver.advance(0) == ""
+  expect not driver.run.retry_step("flight") and driver.advance(0) == ""
+  expect driver.run.abort() == :too_late and driver.advance(0) == "" and driver.stuck() == halted
 }

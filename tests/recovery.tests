@@ -1,5 +1,5 @@
 import saga { Blocker, optional, parallel, sequence }
-import ./driver { Driver, no_return, step, twice }
+import ./driver { Driver, at, no_return, step, twice, usual }
 
 fn blocker_of(driver: Driver) -> Blocker {
   copy (driver.stuck()?.blockers.first() else panic("the run should be stuck"))
@@ -66,6 +66,20 @@ test "a lost command is reissued at once, even if it had only one attempt" {
   expect driver.advance(2) == "undo a"
   driver.run.reissue()
   expect driver.advance(3) == "undo a"
+}
+
+test "reissues use up no attempts, and don't lengthen the pause" {
+  var driver = Driver(step("flight", usual))
+  expect driver.advance(0) == "do flight"
+  for attempt in 2..=5 {
+    driver.run.reissue()
+    expect driver.advance(0) == "do flight" and driver.sent.last()?.ticket.attempt == attempt
+  }
+
+  expect driver.after("do flight", :failed) == ""
+  expect driver.run.status() == :running and driver.run.wake_at(at(0)) == at(1)
+  expect driver.advance(1) == "do flight"
+  expect driver.sent.last()?.ticket.attempt == 6 and driver.sent.last()?.deadline == at(31)
 }
 
 test "an aborted run compensates a lost command instead of reissuing it" {

@@ -259,3 +259,19 @@ test "a skipped step's compensation is retried like any other" {
   if each(false, true) { driver.run.retry() } else { expect driver.run.retry_step("ritz") }
   expect driver.advance(0) == "undo ritz" and driver.after("undo ritz", :succeeded(0)) == "do inn"
 }
+
+test "once a skipped step is retried by name, a plain retry sends it too, and the cause stays" {
+  var driver = Driver(sequence([no_return("dns", usual), step("cache", usual)]))
+  driver.complete(["dns"])
+  expect driver.after_skipping("cache") == "" and driver.run.retry_step("cache")
+  expect driver.advance(0) == "do cache" and driver.after("do cache", :refused) == ""
+
+  [first, second] = driver.tickets("do cache") else panic("there should be two attempts")
+  blocker = Blocker { name: "cache", ticket: second, setback: :refused, in_doubt: [first] }
+  expect driver.stuck()?.blockers == [blocker]
+
+  driver.run.retry()
+  expect driver.advance(0) == "do cache" and driver.sent.last()?.ticket.attempt == 3
+  expect driver.after("do cache", :succeeded(0)) == "" and driver.run.status() == :completed
+  expect driver.run.cause is some(cause) and "{cause}" == "gave up on cache (skipped)"
+}

@@ -1,5 +1,5 @@
 // A clock is ahead for one advance, and is then right again.
-import saga { Policy, sequence }
+import saga { Policy, choice, sequence }
 import ./driver { Driver, at, step, usual }
 
 const year: u32 = 365 * 24 * 3600
@@ -52,4 +52,19 @@ test "a deadline that the clock set stands, until a reissue ends the wait" {
 
   driver.run.reissue()
   expect driver.advance(5) == "do flight" and driver.run.wake_at(at(5)) == at(35)
+}
+
+test "a pause that was over while it wasn't its action's turn is judged afresh once it is" {
+  hotels = choice([step("ritz", usual), step("inn", usual)])
+  var driver = Driver(sequence([hotels, step("car", usual)]))
+  expect driver.advance(0) == "do ritz" and driver.after("do ritz", :refused) == "do inn"
+  expect driver.after("do inn", :succeeded(0)) == "do car"
+  driver.answer("do car", :failed)
+  expect driver.advance(3604) == ""
+
+  driver.succeed("do ritz")
+  expect driver.advance(4) == "undo ritz"
+  driver.succeed("undo ritz")
+  expect driver.advance(5) == "" and driver.run.wake_at(at(5)) == at(3605)
+  expect driver.advance(3605) == "do car" and driver.sent.last()?.ticket.attempt == 2
 }
