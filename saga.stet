@@ -8,7 +8,10 @@ pub module
 must only panic explicitly
 
 part src/plan, src/step, src/choices, src/course, src/advancing, src/status
-part src/rules, src/choice_rules, src/waking_rules, src/lemmas
+
+// The terms that the claims are written in, and the lemmas that their proofs use.
+part src/spec/steps, src/spec/order, src/spec/choices, src/spec/course, src/spec/commands
+part src/spec/skips, src/spec/status, src/spec/waking, src/spec/accessors, src/lemmas
 
 import bytes { Bytes }
 import json { Json }

@@ -1,0 +1,30 @@
+// The terms for claims about skipping a step, and retrying one.
+part of saga
+
+// The step is in a dropped alternative, or the run is going backward or has halted.
+spec fn Run.has_left_behind(self, index: Int) -> Bool {
+  is_dropped(@alternatives, index)
+    or (@cause is not none and can_turn_back(@steps))
+    or is_contradicted(@steps, @alternatives)
+}
+
+spec fn Run.can_skip(self, index: Int) -> Bool {
+  attempts = @steps.get(index)?.forward else return false
+  attempts.can_be_skipped()
+    and (attempts.phase is :awaiting(_) or @is_skipping(index) or not @has_left_behind(index))
+}
+
+// The step has been skipped, and the run has yet to act on that.
+pub spec fn Run.is_skipping(self, index: Int) -> Bool {
+  @steps.get(index) is some(subject) and subject.forward.phase is :ended(:skipped)
+}
+
+// The run has given up on the step because it was skipped.
+pub spec fn Run.has_skipped(self, index: Int) -> Bool {
+  @steps.get(index) is some(subject) and subject.forward.phase is :given_up(:skipped)
+}
+
+// It's the turn of this step's action or compensation, but that has been given up on.
+spec fn Run.can_retry(self, index: Int, direction: Direction) -> Bool {
+  @is_wanted(index, direction) and attempts_of(@steps[index], direction).phase is :given_up(_)
+}
