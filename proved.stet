@@ -93,7 +93,7 @@ pub fn never_turns_back(
   claim result
 
   sent = run.advance(now).get(pick)?.ticket else return proof_only(true)
-  spec is_final = run.is_point_of_no_return(sent.step)
+  spec is_point_of_no_return = run.is_point_of_no_return(sent.step)
   spec var is_ruled_out = false
   for event in events {
     invariant run.is_in_doubt(sent) or is_ruled_out
@@ -104,7 +104,7 @@ pub fn never_turns_back(
 
   commands = run.advance(later)
   proof_only(
-    not is_final or is_ruled_out or every command in commands {
+    not is_point_of_no_return or is_ruled_out or every command in commands {
       command.ticket.direction is :forward
         or (run.is_dropped(command.ticket.step) and not run.is_dropped(sent.step))
     }

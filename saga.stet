@@ -417,7 +417,8 @@ pub fn Run.advance(edit self, now: Moment) -> List<Command<Action, Result>> {
     index = command.ticket.step
     if command.ticket.direction is :forward {
       may_go_forward(old @steps, @cause, index)
-        and (not is_held(old @steps, @alternatives, index) or may_be_final((old @steps)[index]))
+        and (not is_held(old @steps, @alternatives, index)
+          or may_be_passed_point((old @steps)[index]))
     }
   }
 
@@ -438,7 +439,7 @@ pub fn Run.advance(edit self, now: Moment) -> List<Command<Action, Result>> {
   claim every k, was in old @alternatives {
     if was.fate is not :dropped(_, _) and @alternatives[k].fate is :dropped(_, _) {
       every i, subject in old @steps {
-        if is_inside(was.span, i) { not may_be_final(subject) }
+        if is_inside(was.span, i) { not may_be_passed_point(subject) }
       }
     }
   }

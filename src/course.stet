@@ -47,8 +47,9 @@ fn Run.has_turned_back(self) -> Bool {
 
 // Whether a point of no return may have worked, though it's in a dropped alternative.
 fn Run.has_dropped_a_return(self) -> Bool {
-  claim result
-    == any i, subject in @steps { may_be_final(subject) and is_dropped(@alternatives, i) }
+  claim result == any i, subject in @steps {
+    may_be_passed_point(subject) and is_dropped(@alternatives, i)
+  }
 
   standings = @standings()
   for index, current in @steps {

@@ -104,7 +104,8 @@ proof fn something_is_wanted<Action: Owned + Copy, Result: Owned + Copy>(run: Ru
   }
 
   prove every i in 0..steps.size { not (is_dropped(alternatives, i) and remains(steps[i])) }
-  if steps.find_where(subject => may_be_final(subject) and not is_final(subject)) is some(doubted) {
+  if steps.find_where(subject => may_be_passed_point(subject) and not is_passed_point(subject))
+      is some(doubted) {
     prove steps[doubted].forward.sent > 0 and is_chosen(alternatives, doubted)
     prove is_next_to_do(steps, alternatives, doubted)
     prove is_free_to_do(steps, alternatives, doubted)
@@ -113,7 +114,7 @@ proof fn something_is_wanted<Action: Owned + Copy, Result: Owned + Copy>(run: Ru
   }
 
   prove every subject in steps {
-    if may_be_final(subject) { is_final(subject) }
+    if may_be_passed_point(subject) { is_passed_point(subject) }
   }
 
   prove every other in alternatives { not may_yet_drop(steps, other) }
@@ -175,8 +176,8 @@ proof fn no_news_keeps_turns<Action: Owned, Result: Owned>(
 
   prove every i, was in before {
     remains(after[i]) == remains(was)
-      and may_be_final(after[i]) == may_be_final(was)
-      and is_final(after[i]) == is_final(was)
+      and may_be_passed_point(after[i]) == may_be_passed_point(was)
+      and is_passed_point(after[i]) == is_passed_point(was)
   }
 }
 
@@ -187,7 +188,7 @@ proof fn sending_keeps_order<Action: Owned, Result: Owned>(
   alternatives: [Alternative],
 ) {
   require every other in alternatives { other.span.end <= other.span.choice_end }
-  require every subject in before { not may_be_final(subject) or remains(subject) }
+  require every subject in before { not may_be_passed_point(subject) or remains(subject) }
   require is_laid_out(before, alternatives) and has_sent_in_order(before, alternatives)
   require has_passed_no_drop(before, alternatives) and not has_drop_due(before, alternatives)
   require every subject in before { subject.forward.phase is not :ended(_) }
@@ -240,7 +241,7 @@ proof fn turns_are_safe<Action: Owned + Copy, Result: Owned + Copy>(
     if run.is_wanted(index, :forward) {
       may_do(before, run.alternatives, index)
         and may_go_forward(before, run.cause, index)
-        and (not is_held(before, run.alternatives, index) or may_be_final(before[index]))
+        and (not is_held(before, run.alternatives, index) or may_be_passed_point(before[index]))
     }
   }
 

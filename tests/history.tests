@@ -113,23 +113,26 @@ fn History.followers(self, step: Int) -> List<Int> {
 
 fn History.is_unwound(self, step: Int) -> Bool { not @remains(step) and not @is_awaited(step) }
 
-fn History.may_be_final(self, step: Int) -> Bool {
+fn History.may_be_passed_point(self, step: Int) -> Bool {
   @steps[step].kind is :no_return and @may_have_completed(step)
 }
 
-fn History.is_final(self, step: Int) -> Bool {
+fn History.is_passed_point(self, step: Int) -> Bool {
   @steps[step].kind is :no_return and @has_succeeded(step)
 }
 
 fn History.may_be_past_return(self) -> Bool {
-  not @where_true(step => @may_be_final(step)).is_empty()
+  not @where_true(step => @may_be_passed_point(step)).is_empty()
 }
 
-fn History.is_past_return(self) -> Bool { not @where_true(step => @is_final(step)).is_empty() }
+fn History.is_past_return(self) -> Bool {
+  not @where_true(step => @is_passed_point(step)).is_empty()
+}
 
 fn History.drops_due(self) -> List<Int> {
   @culprits.keys().filter(alternative => {
-    not @dropped.has(alternative) and not @members(alternative).any(step => @may_be_final(step))
+    not @dropped.has(alternative)
+      and not @members(alternative).any(step => @may_be_passed_point(step))
   })
 }
 
@@ -147,7 +150,7 @@ fn History.is_completed(self, now: Moment) -> Bool {
 
 fn History.course(self) -> Course {
   if @is_past_return() {
-    is_regretted = not @where_true(step => @is_final(step) and @is_dropped(step)).is_empty()
+    is_regretted = not @where_true(step => @is_passed_point(step) and @is_dropped(step)).is_empty()
     return if @has_turned_back or is_regretted { :halted } else { :forward }
   }
 
@@ -188,11 +191,11 @@ fn History.may_start(self, step: Int) -> Bool {
   place = @steps[step].place
   earlier = place.follows + place.behind.flat_map(alternative => @members(alternative))
   is_held = place.within.any(alternative => {
-    @culprits.has(alternative) and not @members(alternative).any(other => @is_final(other))
+    @culprits.has(alternative) and not @members(alternative).any(other => @is_passed_point(other))
   })
 
   @is_chosen(step)
-    and (not is_held or @may_be_final(step))
+    and (not is_held or @may_be_passed_point(step))
     and earlier.all(other => not @is_chosen(other) or @has_succeeded(other))
     and earlier.all(other => not @is_dropped(other) or @is_unwound(other))
 }
@@ -204,7 +207,9 @@ fn History.wanted(self) -> List<Int> {
 
   @where_true(step => match @direction(step) {
     :forward => {
-      not @has_succeeded(step) and @may_start(step) and (course is :forward or @may_be_final(step))
+      not @has_succeeded(step)
+        and @may_start(step)
+        and (course is :forward or @may_be_passed_point(step))
     }
     :backward => {
       @remains(step) and not @is_awaited(step) and @followers(step).all(other => @is_unwound(other))
@@ -278,8 +283,8 @@ pub fn History.add_abort(edit self, now: Moment, answer: AbortAnswer) {
 pub fn History.can_skip(self, step: Int) -> Bool {
   last = @latest(step, :forward) else return false
   is_in_flight_or_just_skipped = @endings.get(last) is none | some(:reported(:skipped))
-  is_left_behind = @is_dropped(step) or @course() is :backward | :halted
-  @given_up(step, :forward) is none and (is_in_flight_or_just_skipped or not is_left_behind)
+  is_of_no_use = @is_dropped(step) or @course() is :backward | :halted
+  @given_up(step, :forward) is none and (is_in_flight_or_just_skipped or not is_of_no_use)
 }
 
 // Checks the answer to a skip. If it was taken, it replaces whatever ended the last attempt.

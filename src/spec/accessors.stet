@@ -20,7 +20,7 @@ pub spec fn Run.is_point_of_no_return(self, index: Int) -> Bool {
 }
 
 pub spec fn Run.may_have_passed(self, index: Int) -> Bool {
-  @steps.get(index) is some(subject) and may_be_final(subject)
+  @steps.get(index) is some(subject) and may_be_passed_point(subject)
 }
 
 pub spec fn Run.has_passed_any(self) -> Bool { has_passed_return(@steps) }

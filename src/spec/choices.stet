@@ -47,7 +47,7 @@ spec fn is_droppable<Action: Owned, Result: Owned>(
   alternative: Alternative,
 ) -> Bool {
   alternative.fate is :doomed(_) and every i, subject in steps {
-    if is_inside(alternative.span, i) { not may_be_final(subject) }
+    if is_inside(alternative.span, i) { not may_be_passed_point(subject) }
   }
 }
 
@@ -66,7 +66,7 @@ spec fn may_yet_drop<Action: Owned, Result: Owned>(
   alternative: Alternative,
 ) -> Bool {
   alternative.fate is :doomed(_) and every i, subject in steps {
-    if is_inside(alternative.span, i) { not is_final(subject) }
+    if is_inside(alternative.span, i) { not is_passed_point(subject) }
   }
 }
 
@@ -240,7 +240,9 @@ spec fn doubles_nothing<Action: Owned, Result: Owned>(
   every other in alternatives {
     if is_behind(other.span, index) {
       other.fate is :dropped(_, _) and every i, subject in steps {
-        if is_inside(other.span, i) { not holds_up_undo(subject) and not may_be_final(subject) }
+        if is_inside(other.span, i) {
+          not holds_up_undo(subject) and not may_be_passed_point(subject)
+        }
       }
     }
   }

@@ -9,7 +9,7 @@ spec fn can_turn_back<Action: Owned, Result: Owned>(steps: [Step<Action, Result>
 }
 
 spec fn has_passed_return<Action: Owned, Result: Owned>(steps: [Step<Action, Result>]) -> Bool {
-  any other in steps { is_final(other) }
+  any other in steps { is_passed_point(other) }
 }
 
 // A compensation has been sent for a step that wasn't then in a dropped alternative.
@@ -32,7 +32,7 @@ spec fn is_contradicted<Action: Owned, Result: Owned>(
   opaque
 
   (not can_turn_back(steps) and has_turned_back(steps, alternatives))
-    or any i, subject in steps { may_be_final(subject) and is_dropped(alternatives, i) }
+    or any i, subject in steps { may_be_passed_point(subject) and is_dropped(alternatives, i) }
 }
 
 // The cause names a step that has been given up on and has no fallback, and says why.
@@ -59,7 +59,7 @@ spec fn may_go_forward<Action: Owned, Result: Owned>(
 ) -> Bool {
   cause is none
     or has_passed_return(steps)
-    or (steps.get(index) is some(subject) and may_be_final(subject))
+    or (steps.get(index) is some(subject) and may_be_passed_point(subject))
 }
 
 // It's the turn of this step's action or compensation, and the run or its alternative is heading

@@ -45,7 +45,7 @@ spec fn is_free_to_do<Action: Owned, Result: Owned>(
   opaque
 
   is_next_to_do(steps, alternatives, index)
-    and (not is_held(steps, alternatives, index) or may_be_final(steps[index]))
+    and (not is_held(steps, alternatives, index) or may_be_passed_point(steps[index]))
 }
 
 spec fn may_do<Action: Owned, Result: Owned>(

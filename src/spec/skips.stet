@@ -2,7 +2,7 @@
 part of saga
 
 // The step is in a dropped alternative, or the run is going backward or has halted.
-spec fn Run.has_left_behind(self, index: Int) -> Bool {
+spec fn Run.has_no_use_for(self, index: Int) -> Bool {
   is_dropped(@alternatives, index)
     or (@cause is not none and can_turn_back(@steps))
     or is_contradicted(@steps, @alternatives)
@@ -11,7 +11,7 @@ spec fn Run.has_left_behind(self, index: Int) -> Bool {
 spec fn Run.can_skip(self, index: Int) -> Bool {
   attempts = @steps.get(index)?.forward else return false
   attempts.can_be_skipped()
-    and (attempts.phase is :awaiting(_) or @is_skipping(index) or not @has_left_behind(index))
+    and (attempts.phase is :awaiting(_) or @is_skipping(index) or not @has_no_use_for(index))
 }
 
 // The step has been skipped, and the run has yet to act on that.

@@ -28,7 +28,7 @@ spec fn Run.has_finished(self) -> Bool { @has_completed() or @has_aborted() }
 spec fn Run.is_to_do(self, index: Int) -> Bool {
   @steps.get(index) is some(subject)
     and is_chosen(@alternatives, index)
-    and not is_finished(subject)
+    and not is_still_done(subject)
 }
 
 spec fn Run.is_to_undo(self, index: Int, course: Course) -> Bool {

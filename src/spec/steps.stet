@@ -20,7 +20,7 @@ spec fn may_have_worked<Result: Owned>(attempts: Progress<Result>) -> Bool {
 }
 
 // The step has succeeded, and hasn't been sent a compensation.
-spec fn is_finished<Action: Owned, Result: Owned>(subject: Step<Action, Result>) -> Bool {
+spec fn is_still_done<Action: Owned, Result: Owned>(subject: Step<Action, Result>) -> Bool {
   has_worked(subject.forward) and subject.backward.sent == 0
 }
 
@@ -40,12 +40,12 @@ spec fn holds_up_undo<Action: Owned, Result: Owned>(subject: Step<Action, Result
 }
 
 // The step is a point of no return that has been passed.
-spec fn is_final<Action: Owned, Result: Owned>(subject: Step<Action, Result>) -> Bool {
+spec fn is_passed_point<Action: Owned, Result: Owned>(subject: Step<Action, Result>) -> Bool {
   subject.planned.undo is :impossible and has_worked(subject.forward)
 }
 
 // The step is a point of no return that may have been passed.
-spec fn may_be_final<Action: Owned, Result: Owned>(subject: Step<Action, Result>) -> Bool {
+spec fn may_be_passed_point<Action: Owned, Result: Owned>(subject: Step<Action, Result>) -> Bool {
   subject.planned.undo is :impossible and may_have_worked(subject.forward)
 }
 
