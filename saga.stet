@@ -9,7 +9,9 @@ must only panic explicitly
 
 part src/plan, src/step, src/choices, src/course, src/advancing, src/status
 
-// The terms that the claims are written in, and the lemmas that their proofs use.
+// The terms that the claims are written in, and the lemmas that their proofs use. Where the code
+// has to ask the same question of a run, it has a `check_` method that claims to give the same
+// answer, as `check_sent` does for `is_sent`.
 part src/spec/steps, src/spec/order, src/spec/choices, src/spec/course, src/spec/commands
 part src/spec/skips, src/spec/status, src/spec/waking, src/spec/accessors, src/lemmas
 
@@ -231,11 +233,13 @@ pub fn Run.report(edit self, ticket: Ticket, take outcome: Outcome<Result>) fail
   claim if stays_finished and (old self).has_completed() { @has_completed() }
   claim if stays_finished and (old self).has_aborted() { @has_aborted() }
 
-  if not @has_sent(ticket) { fail UnknownTicket { ticket } }
+  if not @check_sent(ticket) { fail UnknownTicket { ticket } }
   @steps[ticket.step].progress(ticket.direction).record(ticket.attempt, outcome)
 }
 
-fn Run.has_sent(self, ticket: Ticket) -> Bool {
+fn Run.check_sent(self, ticket: Ticket) -> Bool {
+  claim result == @is_sent(ticket)
+
   @steps.get(ticket.step) is some(sender)
     and 1 <= ticket.attempt <= sender.progress(ticket.direction).sent
 }
@@ -250,9 +254,9 @@ pub fn Run.abort(edit self) -> AbortAnswer {
     == if result is :too_late or old @cause is not none { old @cause } else { :requested }
   claim identical(@steps, old @steps)
 
-  if @is_completed() or @is_past_return() { return :too_late }
+  if @check_completed() or @check_passed_return() { return :too_late }
   if @cause is none { @cause = :requested }
-  if @may_be_past_return() { :undecided } else { :accepted }
+  if @check_can_turn_back() { :accepted } else { :undecided }
 }
 
 // Stops waiting for the step with this name, so that the next `advance` gives up on it, whatever
@@ -280,7 +284,7 @@ pub fn Run.skip(edit self, name: Str) -> Bool {
 
   index = @find_step(name) else return false
   is_pending = @steps[index].forward.phase is :awaiting(_) | :ended(:skipped)
-  if not is_pending and (@has_dropped(index) or @course() is :backward | :halted) { return false }
+  if not is_pending and (@check_dropped(index) or @course() is :backward | :halted) { return false }
   @steps[index].forward.skip()
 }
 
@@ -546,7 +550,7 @@ pub fn Run.result_of(self, name: Str) -> Result? {
   }
 
   index = try @find_step(name)
-  if @has_dropped(index) { return none }
+  if @check_dropped(index) { return none }
   @steps[index].forward.value()
 }
 

@@ -27,11 +27,13 @@ type Standing =
 fn Alternative.is_dropped(self) -> Bool { @fate is :dropped(_, _) }
 
 // Whether this step is in a dropped alternative.
-fn Run.has_dropped(self, index: Size) -> Bool {
+fn Run.check_dropped(self, index: Size) -> Bool {
+  claim result == is_dropped(@alternatives, index)
+
   @alternatives.any(other => other.is_dropped() and other.span.holds(index))
 }
 
-fn Run.should_drop(self, alternative: Alternative) -> Bool {
+fn Run.check_droppable(self, alternative: Alternative) -> Bool {
   require alternative.span.start <= alternative.span.end <= @steps.size
   claim result == is_droppable(@steps, alternative)
 
@@ -39,7 +41,7 @@ fn Run.should_drop(self, alternative: Alternative) -> Bool {
   alternative.fate is :doomed(_) and not @steps[start..end].any(other => other.may_forbid_return())
 }
 
-fn Run.is_on_hold(self, alternative: Alternative) -> Bool {
+fn Run.check_may_yet_drop(self, alternative: Alternative) -> Bool {
   require alternative.span.start <= alternative.span.end <= @steps.size
   claim result == may_yet_drop(@steps, alternative)
 
@@ -47,10 +49,10 @@ fn Run.is_on_hold(self, alternative: Alternative) -> Bool {
   alternative.fate is :doomed(_) and not @steps[start..end].any(other => other.forbids_return())
 }
 
-fn Run.has_drops_due(self) -> Bool {
+fn Run.check_drop_due(self) -> Bool {
   claim result == has_drop_due(@steps, @alternatives)
 
-  @alternatives.any(other => @should_drop(other))
+  @alternatives.any(other => @check_droppable(other))
 }
 
 fn Run.make_drops(edit self) {
@@ -73,11 +75,11 @@ fn Run.make_drops(edit self) {
     identical(self, old self)
   }
 
-  if not @has_drops_due() { return }
+  if not @check_drop_due() { return }
 
-  after_turning_back = @has_turned_back()
+  after_turning_back = @check_turned_back()
   @alternatives = @alternatives.map(other => match other.fate {
-    :doomed(by) if @should_drop(other) => Alternative {
+    :doomed(by) if @check_droppable(other) => Alternative {
       ..other,
       fate: :dropped(by, after_turning_back),
     }
@@ -95,7 +97,7 @@ fn Run.standings(self) -> List<Standing> {
 
   var standings = List.filled(@steps.size, Standing.chosen)
   held = @alternatives.filter_map(other => {
-    if @is_on_hold(other) { (other.span.start, other.span.end) } else { none }
+    if @check_may_yet_drop(other) { (other.span.start, other.span.end) } else { none }
   })
 
   fallbacks = @alternatives.filter_map(other => {

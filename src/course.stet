@@ -25,16 +25,16 @@ fn Run.course(self) -> Course {
 
   claim if result is :forward | :undecided { not has_turned_back(@steps, @alternatives) }
 
-  if not @may_be_past_return() {
+  if @check_can_turn_back() {
     return if @cause is none { :forward } else { :backward }
   }
 
-  if @has_turned_back() or @has_dropped_a_return() { return :halted }
-  if @cause is none or @is_past_return() { :forward } else { :undecided }
+  if @check_turned_back() or @check_dropped_a_return() { return :halted }
+  if @cause is none or @check_passed_return() { :forward } else { :undecided }
 }
 
 // Whether a compensation has been sent, other than to unwind a dropped alternative.
-fn Run.has_turned_back(self) -> Bool {
+fn Run.check_turned_back(self) -> Bool {
   claim result == has_turned_back(@steps, @alternatives)
 
   standings = @standings()
@@ -46,7 +46,7 @@ fn Run.has_turned_back(self) -> Bool {
 }
 
 // Whether a point of no return may have worked, though it's in a dropped alternative.
-fn Run.has_dropped_a_return(self) -> Bool {
+fn Run.check_dropped_a_return(self) -> Bool {
   claim result == any i, subject in @steps {
     may_be_passed_point(subject) and is_dropped(@alternatives, i)
   }
@@ -59,9 +59,17 @@ fn Run.has_dropped_a_return(self) -> Bool {
   false
 }
 
-fn Run.may_be_past_return(self) -> Bool { @steps.any(other => other.may_forbid_return()) }
+fn Run.check_can_turn_back(self) -> Bool {
+  claim result == can_turn_back(@steps)
 
-fn Run.is_past_return(self) -> Bool { @steps.any(other => other.forbids_return()) }
+  not @steps.any(other => other.may_forbid_return())
+}
+
+fn Run.check_passed_return(self) -> Bool {
+  claim result == has_passed_return(@steps)
+
+  @steps.any(other => other.forbids_return())
+}
 
 // A step's action or its compensation.
 data Turn { step: Size, direction: Direction }

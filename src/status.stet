@@ -122,11 +122,11 @@ pub fn Run.status(self) -> Status {
   }
 
   course = @course()
-  if @is_busy() {
+  if @check_can_go_on() {
     return if course is :backward { :compensating } else { :running }
   }
 
-  if @is_completed() { return :completed }
+  if @check_completed() { return :completed }
   if course is :backward and not @steps.any(other => other.is_in_effect()) { return :aborted }
 
   prove if course is not :halted and @has_kept_order() {
@@ -147,7 +147,7 @@ pub fn Run.status(self) -> Status {
   :stuck(Stuck { course, blockers: @blockers(), to_do, to_undo })
 }
 
-fn Run.is_completed(self) -> Bool {
+fn Run.check_completed(self) -> Bool {
   claim result == @has_completed()
 
   standings = @standings()
@@ -155,7 +155,7 @@ fn Run.is_completed(self) -> Bool {
     if not current.is_settled(standings[index]) { return false }
   }
 
-  @course() is :forward and not @is_busy()
+  @course() is :forward and not @check_can_go_on()
 }
 
 fn Run.blockers(self) -> List<Blocker> {
@@ -228,7 +228,7 @@ pub fn Run.wake_at(self, now: Moment) -> Moment? {
     }
   }
 
-  if @has_drops_due() { return now }
+  if @check_drop_due() { return now }
 
   // An attempt in flight is always seen through, but the next only counts if it's still wanted.
   var earliest: Moment? = none
@@ -266,5 +266,9 @@ fn earlier(a: Moment?, b: Moment?) -> Moment? {
   if a is some(first) and b is some(second) { min(first, second) } else { a else b }
 }
 
-// Whether there's a time to wake at doesn't depend on what time it is.
-fn Run.is_busy(self) -> Bool { @wake_at(Moment.epoch()) is not none }
+fn Run.check_can_go_on(self) -> Bool {
+  claim result == @can_go_on()
+
+  // Whether there's a time to wake at doesn't depend on what time it is.
+  @wake_at(Moment.epoch()) is not none
+}
