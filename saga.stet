@@ -261,8 +261,8 @@ pub fn Run.abort(edit self) -> AbortAnswer {
 
 // Stops waiting for the step with this name, so that the next `advance` gives up on it, whatever
 // attempts it has left. Returns false, and changes nothing, unless the step's action has gone out
-// and has neither succeeded nor been given up on. If the run has left the step behind, by dropping
-// it, going backward or halting, it also has to be in flight or to have just been skipped.
+// and has neither succeeded nor been given up on. If the run has dropped the step, is going
+// backward or has halted, it also has to be in flight or to have just been skipped.
 //
 // Its attempts stay in doubt, since a service that seems to be down may still act on one.
 pub fn Run.skip(edit self, name: Str) -> Bool {
@@ -283,9 +283,23 @@ pub fn Run.skip(edit self, name: Str) -> Bool {
   }
 
   index = @find_step(name) else return false
-  is_pending = @steps[index].forward.phase is :awaiting(_) | :ended(:skipped)
-  if not is_pending and (@check_dropped(index) or @course() is :backward | :halted) { return false }
+  if not @check_can_skip(index) { return false }
   @steps[index].forward.skip()
+  true
+}
+
+fn Run.check_can_skip(self, index: Size) -> Bool {
+  proved require index < @steps.size
+  claim result == @can_skip(index)
+
+  attempts = @steps[index].forward
+  match attempts.phase {
+    :awaiting(_) | :ended(:skipped) => true
+    :ready | :resting(_) | :ended(_) => {
+      attempts.sent > 0 and not @check_dropped(index) and @course() is :forward | :undecided
+    }
+    :succeeded(_) | :given_up(_) => false
+  }
 }
 
 fn Run.find_step(self, name: Str) -> Size? {

@@ -152,12 +152,11 @@ pub fn Progress.abandon(edit self) {
   if @is_in_flight() { @phase = :ready }
 }
 
-// Has the next `observe` give up, and leaves every attempt in as much doubt as it was. Returns
-// false if nothing has been sent, or the action has succeeded or been given up on.
-pub fn Progress.skip(edit self) -> Bool {
-  if @sent == 0 or @phase is :succeeded(_) | :given_up(_) { return false }
+// Has the next `observe` give up, and leaves every attempt in as much doubt as it was.
+pub fn Progress.skip(edit self) {
+  proved require @can_be_skipped()
+
   @phase = :ended(:skipped)
-  true
 }
 
 // Starts the policy over. Returns false, and does nothing, unless it has given up.
