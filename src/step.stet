@@ -55,8 +55,8 @@ fn Step.has_setback(self, now: Moment) -> Bool {
 }
 
 fn Step.observe(edit self, now: Moment) {
-  @forward.observe(@planned.policy, now)
-  if @planned.undo is :by(_, policy) { @backward.observe(policy, now) }
+  @forward.observe(@policy(:forward), now)
+  @backward.observe(@policy(:backward), now)
 }
 
 fn Step.send<Action: Owned + Copy, Result: Owned + Copy>(
