@@ -545,7 +545,7 @@ pub fn Run.advance(edit self, now: Moment) -> List<Command<Action, Result>> {
 }
 
 // Returns the result of the step with this name, if there's such a step, it has succeeded, and it
-// isn't in a dropped alternative.
+// isn't in a dropped alternative. A step that was compensated to turn back keeps its result.
 pub fn Run.result_of(self, name: Str) -> Result? {
   claim if result is some(given) {
     any i, current in @steps {

@@ -1,7 +1,9 @@
-// The two halves of `advance`: acting on the time, and then sending what is due.
+// `advance` acts on the time, makes the drops that are due, and then sends what is due. The first
+// and last of those parts are here, and `make_drops` is in choices.stet.
 part of saga
 
-// Times out what is overdue, and decides whether to retry after each setback.
+// Times out what is overdue, and decides whether to retry after each setback. Giving up on a step
+// dooms the alternative around it, or else gives the run its cause.
 fn Run.observe(edit self, now: Moment) {
   claim @steps.size == old @steps.size
   claim every i, before in old @steps { only_waited(before, @steps[i]) }

@@ -6,8 +6,8 @@ part of saga
 pub table Course | direction: Direction {
   // Nothing has made it want to turn back, or it has passed a point of no return.
   forward        | :forward
-  // It wants to turn back, but a point of no return is in doubt. Only that step is retried, since
-  // starting another could spoil the chance to turn back.
+  // It wants to turn back, but a point of no return is in doubt. No other step goes forward, since
+  // that could spoil the chance to turn back.
   undecided      | :forward
   backward       | :backward
   // A point of no return was said to have failed, and then to have succeeded, and in between the
@@ -109,21 +109,21 @@ fn Run.ready_to_do(self) -> List<Turn> {
   }
 
   standings = @standings()
-  var ready = List<Turn>(), lowest_unfinished = Int.max_value()
+  var ready = List<Turn>(), lowest_unsettled = Int.max_value()
   for index, current in @steps {
     invariant every i in 0..index {
-      not holds_up_do(@steps, @alternatives, i) or @steps[i].planned.rank >= lowest_unfinished
+      not holds_up_do(@steps, @alternatives, i) or @steps[i].planned.rank >= lowest_unsettled
     }
 
-    invariant lowest_unfinished == Int.max_value() or any i in 0..index {
-      holds_up_do(@steps, @alternatives, i) and @steps[i].planned.rank == lowest_unfinished
+    invariant lowest_unsettled == Int.max_value() or any i in 0..index {
+      holds_up_do(@steps, @alternatives, i) and @steps[i].planned.rank == lowest_unsettled
     }
 
     standing = standings[index]
-    if not current.is_settled(standing) and current.planned.rank <= lowest_unfinished {
+    if not current.is_settled(standing) and current.planned.rank <= lowest_unsettled {
       is_needed = standing is :chosen or (standing is :on_hold and current.may_forbid_return())
       if is_needed { ready.push(Turn { step: index, direction: :forward }) }
-      lowest_unfinished = current.planned.rank
+      lowest_unsettled = current.planned.rank
     }
   }
 
@@ -147,16 +147,17 @@ fn Run.ready_to_unwind(self) -> List<Turn> {
 
   if not @alternatives.any(other => other.is_dropped()) { return [] }
 
-  // Skipping the unwound steps saves looking at them again for each alternative around them.
-  var next_to_unwind = List.filled(@steps.size + 1, Size(@steps.size))
+  // The steps in `i..unwound_until[i]` are all unwound. Passing over those saves looking at them
+  // again for each alternative around them.
+  var unwound_until = List.filled(@steps.size + 1, Size(@steps.size))
   for index, current in reverse @steps {
     invariant every i in index..=@steps.size {
-      i <= next_to_unwind[i] and every j in i..@steps.size {
-        if j < next_to_unwind[i] { not holds_up_undo(@steps[j]) }
+      i <= unwound_until[i] and every j in i..@steps.size {
+        if j < unwound_until[i] { not holds_up_undo(@steps[j]) }
       }
     }
 
-    next_to_unwind[index] = if current.is_unwound() { next_to_unwind[index + 1] } else { index }
+    unwound_until[index] = if current.is_unwound() { unwound_until[index + 1] } else { index }
   }
 
   var ready = List<Turn>()
@@ -169,7 +170,7 @@ fn Run.ready_to_unwind(self) -> List<Turn> {
       }
     }
 
-    first = next_to_unwind[other.span.start]
+    first = unwound_until[other.span.start]
     if other.is_dropped() and first < other.span.end {
       ready.append(ready_to_undo(@steps, first, other.span.end))
     }

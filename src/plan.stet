@@ -62,7 +62,8 @@ pub fn step_without_undo<Action: Owned>(
   single_step(name, action, policy, :not_needed)
 }
 
-// A step that can't be undone. While it may have completed, no other step is undone either.
+// A step that can't be undone. While it may have completed, the run doesn't turn back and no
+// alternative around it is dropped. Other alternatives are still dropped and unwound.
 pub fn point_of_no_return<Action: Owned>(
   name: Str,
   take action: Action,
