@@ -473,7 +473,7 @@ pub fn Run.advance(edit self, now: Moment) -> List<Command<Action, Result>> {
   }
 
   claim every index in 0..@steps.size {
-    is_turning_back = @cause is not none and can_turn_back(old @steps)
+    is_turning_back = is_going_backward(old @steps, @cause)
     is_unwinding = not is_contradicted(old @steps, @alternatives)
       and is_next_to_unwind(old @steps, @alternatives, index)
     if (is_unwinding or (is_turning_back and is_next_to_undo(old @steps, index, @steps.size)))

@@ -18,7 +18,7 @@ pub table Course | direction: Direction {
 
 fn Run.course(self) -> Course {
   claim (result is :halted) == is_contradicted(@steps, @alternatives)
-  claim (result is :backward) == (@cause is not none and can_turn_back(@steps))
+  claim (result is :backward) == is_going_backward(@steps, @cause)
   claim if result is not :halted {
     (result is :forward) == (@cause is none or has_passed_return(@steps))
   }

@@ -73,7 +73,7 @@ proof fn something_is_wanted<Action: Owned + Copy, Result: Owned + Copy>(run: Ru
   require run.has_kept_order() and not is_contradicted(run.steps, run.alternatives)
   require not has_drop_due(run.steps, run.alternatives)
   require every subject in run.steps { not is_awaited(subject) }
-  require if run.cause is not none and can_turn_back(run.steps) {
+  require if is_going_backward(run.steps, run.cause) {
     any subject in run.steps { remains(subject) }
   } else {
     (run.cause is not none and not has_passed_return(run.steps))
@@ -85,7 +85,7 @@ proof fn something_is_wanted<Action: Owned + Copy, Result: Owned + Copy>(run: Ru
   }
 
   (steps, alternatives) = (run.steps, run.alternatives)
-  if run.cause is not none and can_turn_back(steps) {
+  if is_going_backward(steps, run.cause) {
     first = steps.find_where(subject => remains(subject)) else return
     prove run.is_wanted(last_remaining(steps, first, steps.size), :backward)
     return

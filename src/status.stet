@@ -56,14 +56,11 @@ pub Stuck is Shown {
 }
 
 pub fn Run.status(self) -> Status {
-  spec is_turning_back = @cause is not none and can_turn_back(@steps)
-  spec is_all_undone = every current in @steps { not remains(current) }
-
   // A run that can't go on has finished one way or the other, or else says that it's stuck.
-  claim (result is :running) == (@can_go_on() and not is_turning_back)
-  claim (result is :compensating) == (@can_go_on() and is_turning_back)
+  claim (result is :running) == (@can_go_on() and not is_going_backward(@steps, @cause))
+  claim (result is :compensating) == (@can_go_on() and is_going_backward(@steps, @cause))
   claim (result is :completed) == @has_completed()
-  claim (result is :aborted) == (not @can_go_on() and is_turning_back and is_all_undone)
+  claim (result is :aborted) == @has_aborted()
 
   // A completed run has compensated all that its dropped alternatives may have done, and nothing
   // else.
@@ -89,8 +86,8 @@ pub fn Run.status(self) -> Status {
 
   // It names every step that's still to be done, unless it's going backward, and no others.
   claim if result is :stuck(stuck) {
-    (stuck.course is :backward) == is_turning_back
-      and (is_turning_back or every i, current in @steps {
+    (stuck.course is :backward) == is_going_backward(@steps, @cause)
+      and (is_going_backward(@steps, @cause) or every i, current in @steps {
         if @is_to_do(i) { stuck.to_do.has(current.planned.name) }
       })
       and (every name in stuck.to_do {

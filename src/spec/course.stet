@@ -8,6 +8,14 @@ spec fn can_turn_back<Action: Owned, Result: Owned>(steps: [Step<Action, Result>
   }
 }
 
+// The run wants to turn back, and nothing stops it.
+spec fn is_going_backward<Action: Owned, Result: Owned>(
+  steps: [Step<Action, Result>],
+  cause: Cause?,
+) -> Bool {
+  cause is not none and can_turn_back(steps)
+}
+
 spec fn has_passed_return<Action: Owned, Result: Owned>(steps: [Step<Action, Result>]) -> Bool {
   any other in steps { is_passed_point(other) }
 }
@@ -70,9 +78,7 @@ spec fn Run.is_wanted(self, index: Int, direction: Direction) -> Bool {
       is_free_to_do(@steps, @alternatives, index) and may_go_forward(@steps, @cause, index)
     :backward => {
       is_next_to_unwind(@steps, @alternatives, index)
-        or (@cause is not none
-          and can_turn_back(@steps)
-          and is_next_to_undo(@steps, index, @steps.size))
+        or (is_going_backward(@steps, @cause) and is_next_to_undo(@steps, index, @steps.size))
     }
   }
 }

@@ -4,7 +4,7 @@ part of saga
 // The step is in a dropped alternative, or the run is going backward or has halted.
 spec fn Run.has_no_use_for(self, index: Int) -> Bool {
   is_dropped(@alternatives, index)
-    or (@cause is not none and can_turn_back(@steps))
+    or is_going_backward(@steps, @cause)
     or is_contradicted(@steps, @alternatives)
 }
 

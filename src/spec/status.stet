@@ -18,8 +18,7 @@ spec fn Run.has_completed(self) -> Bool {
 
 spec fn Run.has_aborted(self) -> Bool {
   not @can_go_on()
-    and @cause is not none
-    and can_turn_back(@steps)
+    and is_going_backward(@steps, @cause)
     and every current in @steps { not remains(current) }
 }
 
