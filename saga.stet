@@ -188,45 +188,21 @@ pub fn Run.new(take plan: Plan<Action>) -> Run<Action, Result> fails DuplicateNa
 // Notes what came of a command. Outcomes may arrive late, in any order and more than once.
 pub fn Run.report(edit self, ticket: Ticket, take outcome: Outcome<Result>) fails UnknownTicket {
   claim fails == not (old self).is_sent(ticket)
-  claim if succeeds { @has_heard(ticket, old outcome) }
-  claim if fails or (old self).has_heard(ticket, old outcome) { identical(self, old self) }
+  claim if fails { identical(self, old self) }
 
-  claim every other: Ticket {
-    every heard: Outcome<Result> {
-      if (old self).has_heard(other, heard) { @has_heard(other, heard) }
-    }
-  }
-
-  // An outcome says no more than it should: only a failure rules out an attempt, only a success
-  // completes an action, and only `:none_worked` speaks for the attempts before its own.
-  claim every other: Ticket {
-    is_ruled_out = (other == ticket and old outcome is :failed | :refused)
-      or (is_up_to(other, ticket) and old outcome is :none_worked)
-    if (old self).is_in_doubt(other) and not is_ruled_out { @is_in_doubt(other) }
-  }
-
-  // Whatever it says, it can't settle a later attempt, or an attempt at another action.
-  claim every other: Ticket {
-    if other.attempt > ticket.attempt
-        or other.step != ticket.step
-        or other.direction != ticket.direction {
-      @is_in_doubt(other) == (old self).is_in_doubt(other)
-    }
-  }
-
-  claim @steps.size == old @steps.size and every index, before in old @steps {
-    identical(@steps[index].planned, before.planned) and every direction: Direction {
-      is_success = succeeds
-        and ticket.step == index
-        and ticket.direction == direction
-        and old outcome is :succeeded(_)
-      has_worked(attempts_of(@steps[index], direction))
-        == (is_success or has_worked(attempts_of(before, direction)))
-    }
-  }
-
-  // It only ends the wait for its own attempt, and a success is kept with the result that it gave.
+  // This says exactly what changes. The promises after it follow from it.
   claim if succeeds { @took_in(old self, ticket, old outcome) }
+
+  // An outcome says no more than it should.
+  claim if succeeds { @rules_out_only(old self, ticket, old outcome) }
+  claim if succeeds { @completes_only(old self, ticket, old outcome) }
+
+  // It's never forgotten, and hearing it again changes nothing.
+  claim if succeeds {
+    @has_heard(ticket, old outcome) and @has_heard_all_of(old self)
+  }
+
+  claim if (old self).has_heard(ticket, old outcome) { identical(self, old self) }
 
   // Only a success can reopen a run that's completed or aborted.
   spec stays_finished = (old self).has_kept_order() and old outcome is not :succeeded(_)

@@ -95,6 +95,49 @@ pub spec fn Run.took_in(
     }
 }
 
+// Only a failure has ruled out an attempt, and only `:none_worked` has spoken for those before its
+// own. Nothing has settled a later attempt, or an attempt at another action.
+spec fn Run.rules_out_only(
+  self,
+  before: Run<Action, Result>,
+  ticket: Ticket,
+  outcome: Outcome<Result>,
+) -> Bool {
+  every other: Ticket {
+    is_ruled_out = outcome is :none_worked or (other == ticket and outcome is :failed | :refused)
+    if is_up_to(other, ticket) {
+      is_ruled_out or not before.is_in_doubt(other) or @is_in_doubt(other)
+    } else {
+      @is_in_doubt(other) == before.is_in_doubt(other)
+    }
+  }
+}
+
+// A success has completed its own action, and nothing else has completed one.
+spec fn Run.completes_only(
+  self,
+  before: Run<Action, Result>,
+  ticket: Ticket,
+  outcome: Outcome<Result>,
+) -> Bool {
+  @steps.size == before.steps.size and every index, was in before.steps {
+    every direction: Direction {
+      is_success =
+        ticket.step == index and ticket.direction == direction and outcome is :succeeded(_)
+      has_worked(attempts_of(@steps[index], direction))
+        == (is_success or has_worked(attempts_of(was, direction)))
+    }
+  }
+}
+
+spec fn Run.has_heard_all_of(self, before: Run<Action, Result>) -> Bool {
+  every ticket: Ticket {
+    every outcome: Outcome<Result> {
+      if before.has_heard(ticket, outcome) { @has_heard(ticket, outcome) }
+    }
+  }
+}
+
 // The plan is the same, and so is all that's known of the attempts that had been made.
 spec fn forgets_nothing<Action: Owned, Result: Owned>(
   before: [Step<Action, Result>],
