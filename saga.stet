@@ -13,7 +13,8 @@ part src/plan, src/step, src/choices, src/course, src/advancing, src/status
 // has to ask the same question of a run, it has a `check_` method that claims to give the same
 // answer, as `check_sent` does for `is_sent`.
 part src/spec/steps, src/spec/order, src/spec/choices, src/spec/course, src/spec/commands
-part src/spec/skips, src/spec/status, src/spec/waking, src/spec/accessors, src/lemmas
+part src/spec/skips, src/spec/status, src/spec/waking, src/spec/advancing, src/spec/accessors
+part src/lemmas
 
 import bytes { Bytes }
 import json { Json }
@@ -375,124 +376,38 @@ pub fn Run.reissue(edit self) {
 // Acts on the time and on all that has been reported, and returns the commands to carry out now.
 // They're independent, so they can all run at once.
 pub fn Run.advance(edit self, now: Moment) -> List<Command<Action, Result>> {
-  // A step only starts after those that it follows, and never once the run has turned back.
+  // Nothing is sent out of order, or against an abort, a drop or a point of no return.
   claim every command in result {
-    if command.ticket.direction is :forward {
-      may_do(old @steps, @alternatives, command.ticket.step)
+    match command.ticket.direction {
+      :forward => @was_safe_to_do(old self, command.ticket.step)
+      :backward => @was_safe_to_undo(old self, command.ticket.step)
     }
   }
 
-  // It also waits until the dropped steps before it have been unwound.
+  // Each command is a new attempt at its step's action or compensation, which its policy allows.
   claim every command in result {
-    if command.ticket.direction is :forward {
-      follows_no_leftovers(@steps, @alternatives, command.ticket.step)
-    }
+    is_on_record(@steps, command) and is_just_sent(@steps, command, now)
   }
 
-  // Nobody is booked or charged twice.
-  claim every command in result {
-    if command.ticket.direction is :forward and (old self).has_kept_order() {
-      doubles_nothing(@steps, @alternatives, command.ticket.step)
-    }
-  }
+  claim has_no_repeats(result) and @kept_to_policies(old self, result, now)
 
-  // A step is only compensated after those that follow it, by a run that wants to turn back and
-  // isn't past a point of no return. Unwinding a dropped alternative is the one exception.
-  claim every command in result {
-    if command.ticket.direction is :backward {
-      (@cause is not none and may_undo(old @steps, command.ticket.step))
-        or may_unwind(old @steps, @alternatives, command.ticket.step)
-    }
-  }
-
-  // A run that wants to turn back only retries a point of no return that's in doubt, unless it has
-  // passed one. So does an alternative whose drop is waiting.
-  claim every command in result {
-    index = command.ticket.step
-    if command.ticket.direction is :forward {
-      may_go_forward(old @steps, @cause, index)
-        and (not is_held(old @steps, @alternatives, index)
-          or may_be_passed_point((old @steps)[index]))
-    }
-  }
-
-  // Only giving up on a step that has no fallback makes the run want to turn back here.
+  // Giving up on a step drops its alternative, and only gives the run a cause if it has no
+  // fallback.
+  claim @doomed_the_innermost(old self) and @dropped_on_time(old self)
   claim if old @cause is none and @cause is some(cause) {
     is_explained(@steps, @alternatives, cause)
   }
 
-  // Giving up on any other step dooms the innermost alternative around it, and nothing else does.
-  claim every k, was in old @alternatives {
-    if was.fate is :kept {
-      is_doomed_for_a_reason(old @steps, @steps, old @alternatives, k, @alternatives[k].fate)
-    }
-  }
-
-  // That's dropped as soon as no point of no return in it may have worked, and no sooner.
-  claim not has_drop_due(@steps, @alternatives)
-  claim every k, was in old @alternatives {
-    if was.fate is not :dropped(_, _) and @alternatives[k].fate is :dropped(_, _) {
-      every i, subject in old @steps {
-        if is_inside(was.span, i) { not may_be_passed_point(subject) }
-      }
-    }
-  }
-
-  // A step doesn't wait for any branch beside it, either to start or to be compensated.
-  claim every index in 0..@steps.size {
-    if @cause is none
-        and not is_contradicted(old @steps, @alternatives)
-        and is_free_to_do(old @steps, @alternatives, index)
-        and (old @steps)[index].forward.phase is :ready {
-      result.any(command => command.ticket.step == index and command.ticket.direction is :forward)
-    }
-  }
-
-  claim every index in 0..@steps.size {
-    is_turning_back = is_going_backward(old @steps, @cause)
-    is_unwinding = not is_contradicted(old @steps, @alternatives)
-      and is_next_to_unwind(old @steps, @alternatives, index)
-    if (is_unwinding or (is_turning_back and is_next_to_undo(old @steps, index, @steps.size)))
-        and (old @steps)[index].backward.phase is :ready {
-      result.any(command => command.ticket.step == index and command.ticket.direction is :backward)
-    }
-  }
-
-  // Nothing that's due is left unsent.
+  // Nothing that's due is left unsent. Waking a run when something is due brings it nearer to its
+  // end, and otherwise does nothing.
   claim @has_sent_all_due(now)
-  claim every index in 0..@steps.size {
-    every direction: Direction {
-      if (old self).is_ready(index, direction) and not (old self).has_news(now) {
-        has_command(result, index, direction)
-      }
-    }
-  }
-
-  // Waking a run when something is due brings it nearer to its end, and otherwise does nothing.
   claim if (old self).is_due(now) { @wakes_left() < (old self).wakes_left() }
   claim if not (old self).is_due(now) { result.is_empty() and identical(self, old self) }
 
-  // Each command is the plan's action for its step, and is in doubt from now on.
-  claim every command in result { is_on_record(@steps, command) }
-
-  // It's waited for as long as its own policy says, and has a ticket that's never been used.
-  claim every command in result { is_just_sent(@steps, command, now) }
+  // The rest follow from the promises above. They're stated so that a caller needn't work them out.
   claim every command in result { not (old self).is_sent(command.ticket) }
-  claim has_no_repeats(result)
-
-  // No attempt is noted unless its command is returned. An action is only timed out, retried or
-  // given up on when its own policy says so.
-  claim every index, before in old @steps {
-    every direction: Direction {
-      (was, policy) = (attempts_of(before, direction), policy_of(before, direction))
-      after = attempts_of(@steps[index], direction)
-      if has_command(result, index, direction) {
-        was.allows_attempt(policy, now) and after.made_attempt(was, now)
-      } else {
-        after.only_waited(was) and after.kept_time(was, policy, now)
-      }
-    }
-  }
+  claim @held_up_no_branch(old self, result)
+  claim if not (old self).has_news(now) { @sent_all_ready(old self, result) }
 
   prove @is_due(now) == (@has_news(now) or not @has_sent_all_due(now))
 

@@ -247,8 +247,7 @@ proof fn turns_are_safe<Action: Owned + Copy, Result: Owned + Copy>(
 
   claim every index in 0..before.size {
     if run.is_wanted(index, :backward) {
-      (run.cause is not none and may_undo(before, index))
-        or may_unwind(before, run.alternatives, index)
+      may_undo(before, run.cause, index) or may_unwind(before, run.alternatives, index)
     }
   }
 }

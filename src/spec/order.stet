@@ -90,10 +90,14 @@ spec fn is_last_remaining<Action: Owned, Result: Owned>(
   }
 }
 
-spec fn may_undo<Action: Owned, Result: Owned>(steps: [Step<Action, Result>], index: Int) -> Bool {
+spec fn may_undo<Action: Owned, Result: Owned>(
+  steps: [Step<Action, Result>],
+  cause: Cause?,
+  index: Int,
+) -> Bool {
   opaque
 
-  is_last_remaining(steps, index, steps.size) and can_turn_back(steps)
+  is_last_remaining(steps, index, steps.size) and is_going_backward(steps, cause)
 }
 
 // No step has been sent ahead of those that it follows, or of an earlier alternative. This isn't a
