@@ -280,6 +280,8 @@ fn Run.check_can_skip(self, index: Size) -> Bool {
 }
 
 fn Run.find_step(self, name: Str) -> Size? {
+  claim every index in 0..@steps.size { @is_named(index, name) == (result == index) }
+
   @steps.find_where(other => other.planned.name == name)
 }
 
@@ -306,18 +308,7 @@ pub fn Run.retry(edit self) {
 
   turns = @turns()
   for at, turn in turns {
-    invariant every i, before in old @steps {
-      every direction: Direction {
-        (was, after) = (attempts_of(before, direction), attempts_of(@steps[i], direction))
-        if turns[..at].has(Turn { step: i, direction })
-            and was.phase is :given_up(setback)
-            and setback is not :skipped {
-          after.starts_over(was)
-        } else {
-          identical(after, was)
-        }
-      }
-    }
+    invariant retried_just(old @steps, @steps, turns[..at])
 
     edit wanted = @steps[turn.step].progress(turn.direction)
     if wanted.phase is not :given_up(:skipped) { _ = wanted.revive() }
@@ -349,6 +340,7 @@ pub fn Run.retry_step(edit self, name: Str) -> Bool {
   }
 
   named = @find_step(name) else return false
+  proof one_turn_at_most(self, named)
   turn = @turns().first_where(other => other.step == named) else return false
   was_revived = @steps[named].progress(turn.direction).revive()
 
@@ -404,7 +396,7 @@ pub fn Run.advance(edit self, now: Moment) -> List<Command<Action, Result>> {
   claim if (old self).is_due(now) { @wakes_left() < (old self).wakes_left() }
   claim if not (old self).is_due(now) { result.is_empty() and identical(self, old self) }
 
-  // The rest follow from the promises above. They're stated so that a caller needn't work them out.
+  // The rest are no new promises, but special cases of those above, which a caller's proof can use.
   claim every command in result { not (old self).is_sent(command.ticket) }
   claim @held_up_no_branch(old self, result)
   claim if not (old self).has_news(now) { @sent_all_ready(old self, result) }

@@ -140,6 +140,14 @@ spec fn last_remaining<Action: Owned, Result: Owned>(
   if remains(steps[end - 1]) { end - 1 } else { last_remaining(steps, first, end - 1) }
 }
 
+// It's never the turn of both a step's action and its compensation.
+proof fn one_turn_at_most<Action: Owned + Copy, Result: Owned + Copy>(
+  run: Run<Action, Result>,
+  index: Int,
+) {
+  claim not (run.is_wanted(index, :forward) and run.is_wanted(index, :backward))
+}
+
 // If nothing has been sent or heard, the run is heading the same way and no action loses its turn.
 proof fn no_news_keeps_turns<Action: Owned, Result: Owned>(
   before: [Step<Action, Result>],

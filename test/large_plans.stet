@@ -102,6 +102,8 @@ fn retry_everything() {
   for name in names { _ = run.skip(name) }
   _ = run.advance(Moment.epoch())
 
+  // A plain retry has to pass over them all, or they couldn't be retried by name.
+  run.retry()
   var retried = 0
   for name in names {
     if run.retry_step(name) { retried += 1 }

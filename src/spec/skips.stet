@@ -28,3 +28,24 @@ pub spec fn Run.has_skipped(self, index: Int) -> Bool {
 spec fn Run.can_retry(self, index: Int, direction: Direction) -> Bool {
   @is_wanted(index, direction) and attempts_of(@steps[index], direction).phase is :given_up(_)
 }
+
+// Each of these actions has started over if it had been given up on, unless it was skipped. No
+// other has changed.
+spec fn retried_just<Action: Owned, Result: Owned>(
+  before: [Step<Action, Result>],
+  after: [Step<Action, Result>],
+  turns: [Turn],
+) -> Bool {
+  after.size == before.size and every step, subject in before {
+    every direction: Direction {
+      (was, attempts) = (attempts_of(subject, direction), attempts_of(after[step], direction))
+      if turns.has(Turn { step, direction })
+          and was.phase is :given_up(setback)
+          and setback is not :skipped {
+        attempts.starts_over(was)
+      } else {
+        identical(attempts, was)
+      }
+    }
+  }
+}
