@@ -1,6 +1,6 @@
 #!/bin/sh
 # Changes the action and result types of programs that follow the demo and README.md. A change that
-# would misread their saved runs mustn't build, and README.md's ways of making it have to work.
+# would misread their saved runs mustn't build, and UPGRADING.md's ways of making it have to work.
 set -eu
 
 package=$PWD
@@ -31,8 +31,11 @@ expect_stopped 's/| send_itinerary$/| send_itinerary(Int)/
   s/Action.send_itinerary/&(1)/
   s/:send_itinerary/&(_)/'
 
-# Prints README.md's sample with this file name.
-sample() { sed -n "/^\`\`\`stet file=$1\$/,/^\`\`\`\$/p" "$package/README.md" | sed '1d;$d'; }
+# Prints the sample with this file name.
+sample() {
+  sed -n "/^\`\`\`stet file=$1\$/,/^\`\`\`\$/p" "$package/README.md" "$package/UPGRADING.md" |
+    sed '1d;$d'
+}
 
 # A program that's made from README.md's sample. It either saves a run in which the flight has
 # succeeded, or loads and aborts it.
