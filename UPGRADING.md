@@ -32,7 +32,8 @@ pub BookingV1 is Json
 
 Only a record can have a version. To change what a case holds, add a new case, and keep the old one for the runs that have it. Make your result a record from the start, since in JSON a plain `Text` can't become one. If it's too late for that, keep the old `SavedTrip` until its runs have finished, and save new runs as a second such type.
 
-For bytes, write `Bytes` in place of `Json` on each line, and use `bytes.encode` and `bytes.try_decode`.
+## Saving bytes
+Write `Bytes` in place of `Json` on each line, and use `bytes.encode` and `bytes.try_decode`.
 
 ## Rolling this package back
 - A version from before choices refuses every run that this one has saved as bytes, even one that has no choices. It loads the JSON of a run that has no choices or skips.
