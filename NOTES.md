@@ -17,33 +17,20 @@ None.
 11. A dropped alternative is never taken up again, whatever is reported or retried.
 12. A skipped step's action isn't sent again until that step is retried by its name, even if the run is saved, loaded, reissued and retried in between.
 13. Nothing but a late success reopens a run that's completed or aborted.
+14. Saved runs and tickets stay readable, as JSON and as bytes. tests/saved_runs/ and demo/old_trip.json are from the versions that first wrote them, and are never rewritten.
 
 ## Other rules
-- Reporting `:none_worked` does just what reporting `:refused` would do for that ticket and for each earlier ticket of the same step and direction. It can be reported at any time, also for a ticket that has had another outcome. A plain `:refused` speaks for its own attempt alone.
-- A point of no return whose every attempt is reported to have had no effect, even late, wasn't passed.
+These are the ones that neither SPEC.md nor README.md gives.
+
+- Every step needs a name of its own, even one behind an empty alternative, which is never tried.
 - A point of no return doesn't wait for the branches beside it, so a failure in one of those can leave the run stuck. To avoid that, put it after the parallel steps.
-- An aborted run waits for a step that's in flight to answer or time out before it compensates that step, and doesn't retry it. `reissue` ends that wait, and so does skipping the step.
-- A success from any attempt ends the wait, so a compensation doesn't wait for a retry that's still out, and isn't sent again if that retry lands afterward.
-- A step whose attempts are all reported to have had no effect isn't compensated. One that timed out is, even if its retry was `:refused`.
-- A success counts from any attempt and at any time, and the first one's result is kept. It doesn't call off an abort that has begun, unless the step is a point of no return.
-- Only a skip, or the attempt that's being waited for, can end a step's retries. A refusal that comes after `advance` has timed it out, or after `reissue`, just rules out that attempt. A `:none_worked` that comes then rules out the earlier ones too, but doesn't end the retries either.
-- A success overrides an earlier report that its attempt had no effect, `:none_worked` included, so it can reopen an aborted run. Its step is then compensated, even if those before it already have been. If that's a point of no return, and the run has sent a compensation to turn back or has dropped an alternative around it, the run halts: it's stuck for good, unwinds nothing more, and lists what remains in both directions.
-- While a run wants to turn back and a point of no return is in doubt, it retries only that step, and goes on unwinding its dropped alternatives.
+- A success doesn't call off an abort, or a drop that's waiting on a point of no return, unless it's a point of no return's. Nor does a retry. The `cause` or the drop keeps the step and setback that first called for it, and a run keeps its `cause` even if it goes on to complete.
+- A step that succeeds after it was ruled out is compensated even if those before it already have been.
 - Only `advance` drops an alternative. So a point of no return whose success is heard before then keeps its alternative, even if all of its attempts had been ruled out.
-- A drop that's waiting on a point of no return keeps the step and setback that first called for it. Neither a retry nor that step's late success calls it off, unless it's a point of no return.
 - Giving up on a step drops its alternative even if the run is turning back, or an alternative around that one has been dropped. A compensation that was sent to turn back still counts as turning back afterward.
-- Where dropped alternatives nest, a late success waits only for steps in the innermost one, whichever way the run is going.
-- While a late success in a dropped alternative remains to be compensated, the steps after it aren't retried either, and aren't blockers.
-- An empty alternative succeeds at once, so those after it are never tried. Their steps still need names of their own.
-- The drops are in the order of the steps that caused them.
-- A run is only stuck once every branch has gone as far as it can.
-- A completed run can't be aborted, and an empty plan is completed from the start.
-- A completed run that a late success has reopened can be aborted like any other that's running.
-- A step can be skipped once its action has gone out, until it succeeds or is given up on. If it's in a dropped alternative, or the run is going backward or has halted, its action also has to be in flight or to have been skipped since the last `advance`. A step that's only held up for now, as by a point of no return in doubt, can be skipped.
-- The next `advance` gives up on a skipped step with the setback `:skipped`, and the run moves on as it does after a refusal.
-- A skip rules out no attempt. So a skipped step that may have completed is compensated, and a skipped point of no return that's in doubt holds up its fallback and any turning back.
-- Until that `advance`, skipping the step again says yes and changes nothing, and neither `retry` nor `retry_step` calls the skip off. The setback is `:skipped` even if a failure or a refusal is reported just before or after. A success that's heard by then still counts, and the step isn't given up on.
-- A skip never touches a compensation, even that of the step that's skipped, which `retry` treats like any other.
-- An attempt times out at its deadline exactly, and the pause before a retry counts from the `advance` that notices. A clock that goes back delays them, but a pause is over if it would end more than its own policy's `max_delay` after the time given. That's judged afresh for each time given, so a pause that was over while it wasn't its action's turn is waited out if it's within `max_delay` by then.
-- Sending each outcome to the right run, and keeping a saved run whole, are up to the caller. A run takes another run's outcome as its own if the ticket's numbers match, and one that has lost its `cause` field before any compensation forgets a requested abort.
-- Saved runs and tickets have to stay readable, as JSON and as bytes. tests/saved_runs/ and demo/old_trip.json are from the versions that first wrote them, and are never rewritten.
+- While a late success in a dropped alternative remains to be compensated, the steps after it aren't retried, and aren't blockers.
+- `retry` and `retry_step` also work on a branch that has given up while others are still going.
+- A step that's only held up for now, as by a point of no return in doubt, can be skipped.
+- Until the next `advance`, only a success calls off a skip. Skipping again changes nothing, nor do `retry` and `retry_step`, and the setback is `:skipped` even if a failure or a refusal is reported just before or after.
+- An attempt times out at its deadline exactly, and the pause before a retry counts from the `advance` that notices. There's no pause for what `retry` or `retry_step` sends again.
+- A clock that goes back delays timeouts and pauses, but a pause is over if it would end more than its own policy's `max_delay` after the time given. That's judged afresh for each time given, so a pause that was over while it wasn't its action's turn is waited out if it's within `max_delay` by then.

@@ -1,5 +1,6 @@
-// Judges a run by the rules in NOTES.md, knowing only its plan, the calls that were made and the
-// commands that came back. It shares no logic with the package, and takes nothing from the run.
+// Judges a run by the rules in README.md and NOTES.md, knowing only its plan, the calls that were
+// made and the commands that came back. It shares no logic with the package, and takes nothing from
+// the run.
 import saga {
   AbortAnswer, Blocker, Cause, Command, Course, Direction, Drop, Outcome, Policy, Setback, Status,
   Ticket,
