@@ -88,9 +88,11 @@ pub fn sequence<Action: Owned>(take plans: List<Plan<Action>>) -> Plan<Action> {
     // So far, it's the sequence of the plans before this one.
     invariant is_group(whole.steps, (old plans)[..at], in_turn: true)
 
-    // It has their choices, and each of them waits for those before it.
+    // It has their choices too.
     invariant keeps_choices(whole.alternatives, (old plans)[..at])
     invariant whole.steps.size == start_of(old plans, at)
+
+    // Each of those plans waits for the ones before it.
     invariant every k in 0..=at { is_split_at(whole.steps, start_of(old plans, k)) }
 
     spec spans = whole.alternatives
