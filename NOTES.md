@@ -29,7 +29,6 @@ These are the ones that neither SPEC.md nor README.md gives.
 - Only `advance` drops an alternative. So a point of no return whose success is heard before then keeps its alternative, even if all of its attempts had been ruled out.
 - Giving up on a step drops its alternative even if the run is turning back, or an alternative around that one has been dropped. A compensation that was sent to turn back still counts as turning back afterward.
 - While a late success in a dropped alternative remains to be compensated, the steps after it aren't retried, and aren't blockers.
-- `retry` and `retry_step` also work on a branch that has given up while others are still going.
 - A step that's only held up for now, as by a point of no return in doubt, can be skipped.
 - Until the next `advance`, only a success calls off a skip. Skipping again changes nothing, nor do `retry` and `retry_step`, and the setback is `:skipped` even if a failure or a refusal is reported just before or after.
 - An attempt times out at its deadline exactly, and the pause before a retry counts from the `advance` that notices. There's no pause for what `retry` or `retry_step` sends again.
